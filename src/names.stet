@@ -1,0 +1,127 @@
+// Reads a file's path, in any of the authors' naming habits, as a test's name and a role in it.
+import unicode
+
+pub table Role | noun: Str {
+  input        | "input"
+  answer       | "answer"
+}
+
+pub type Kind =
+  | test_file(role: Role, test_name: Text)
+  | accessory  // a statement, a generator or the like
+  | unknown    // It may be part of a test, so it's not safe to leave behind.
+
+// What a word says about a file, as a folder's name or anywhere in the file's own.
+table role_of_word(word: Str) -> Role? {
+  "in" or "inp" or "input" or "inputs" or "입력" => :input
+  "out" or "output" or "outputs" or "출력" => :answer
+  "ans" or "answer" or "answers" or "expected" or "정답" => :answer
+  else                                     => none
+}
+
+fn role_of_extension(extension: Str) -> Role? {
+  if extension is "a" | "sol" { :answer } else { role_of_word(extension) }
+}
+
+const accessory_extensions = Set.of(
+  """
+    c cc cpp cs cxx go h hpp java js kt py rb rs sh bat class exe o pyc
+    doc docx html hwp hwpx md pdf tex jpeg jpg png svg csv db ini json toml xml yaml yml
+    """.words()
+    .map(word => Text(word))
+)
+
+// `path` is relative to the problem's folder.
+pub fn classify(path: Str) -> Kind {
+  folded = fold(path)
+  var folders = folded.split('/').list()
+  file = folders.pop() else panic("a split has at least one part")
+  plain = file.strip_suffix(".txt") else file.trim_suffix(".dat")
+  (stem, last_part) = plain.cut_last('.')
+  other_folders = folders.filter(folder => role_of_word(folder) is none)
+
+  if last_part is some(extension) {
+    if role_of_extension(extension) is some(role) {
+      return :test_file(role, name_of(other_folders, without_role_prefix(words_of(stem))))
+    }
+
+    if accessory_extensions.has(extension) { return :accessory }
+    if plain == file and not is_test_number(extension) { return :unknown }
+  }
+
+  if plain is "readme" | "license" | "makefile" { return :accessory }
+  words = words_of(plain)
+  roles = folders.filter_map(folder => role_of_word(folder))
+    + words.filter_map(word => role_of_word(word))
+  role = agreed_role(roles, words) else return :unknown
+  :test_file(role, name_of(other_folders, words.filter(word => role_of_word(word) is none)))
+}
+
+// A file that's only numbered, as Polygon's 01 is beside 01.a, is an input.
+fn agreed_role(roles: [Role], words: [Text]) -> Role? {
+  first = roles.first() else return if is_number(try words.last()) { :input } else { none }
+  if roles.all(role => role == first) { first } else { none }
+}
+
+// The extension of sum.in.3 or sum.in.3b.
+fn is_test_number(extension: Str) -> Bool { is_number(extension) and extension != "7z" }
+
+// Pairs input1.in with output1.out, but leaves out_of_range.in its name.
+fn without_role_prefix(take words: List<Text>) -> List<Text> {
+  if words is [prefix, number] and role_of_word(prefix) is not none and is_number(number) {
+    return [number]
+  }
+
+  words
+}
+
+// Spells a test's name as `classify` does, so that Big_01, big.1 and big1 are all big-1.
+pub fn canonical(written: Str) -> Text { join_parts(fold(written).split('/').map(words_of)) }
+
+// A lone input.txt has nothing else in its path, so its test is called "test".
+fn name_of(folders: [Str], words: [Text]) -> Text {
+  var parts = folders.map(words_of)
+  parts.push(copy words)
+  name = join_parts(parts)
+  if name.is_empty() { "test" } else { name }
+}
+
+fn join_parts(parts: [List<Text>]) -> Text {
+  parts.filter(words => not words.is_empty()).map(words => words.join("-")).join("/")
+}
+
+// A Mac stores Hangul in file names as separate letters, and other systems as whole syllables.
+pub fn fold(text: Str) -> Text { unicode.nfc(unicode.lower(text)) }
+
+const separators = ascii_set("._- ")
+
+// Splits at separators and where digits start or stop, and drops a number's leading zeros.
+fn words_of(text: Str) -> List<Text> {
+  var words = List<Text>()
+  for part in text.split_in(separators) {
+    var rest = part
+    while not rest.is_empty() {
+      starts_with_digit = is_number(rest)
+      (word, after) = unicode.split_prefix_where(rest, c => c.is_digit() == starts_with_digit)
+      words.push(if starts_with_digit { without_leading_zeros(word) } else { word })
+      rest = after
+    }
+  }
+
+  words
+}
+
+fn without_leading_zeros(digits: Str) -> Str {
+  (_, significant) = unicode.split_prefix_where(digits, c => c == '0')
+  if significant.is_empty() { "0" } else { significant }
+}
+
+// A word is all digits or has none, so its first byte decides.
+fn is_number(word: Str) -> Bool { word.get(0) is some(byte) and byte.is_digit() }
+
+// Sorts canonical names as people do: numbers by their value, and before words.
+pub fn sort_key(name: Str) -> List<(Bool, Int, Text)> {
+  name.split_in(ascii_set("/-")).map(word => {
+    if is_number(word) { (false, word.size, Text(word)) } else { (true, 0, Text(word)) }
+  })
+}

@@ -1,0 +1,59 @@
+const habits = [
+  ("1.in", "1.out", "1"),
+  ("007.IN", "7.ans", "7"),
+  ("max.inp", "max.sol", "max"),
+  ("1.in.txt", "1.out.txt", "1"),
+  ("01", "01.a", "1"),
+  ("01.dat", "01.ans", "1"),
+  ("input3.txt", "output3.txt", "3"),
+  ("input3.in", "output3.out", "3"),
+  ("big_2_in.txt", "Big 2 expected.txt", "big-2"),
+  ("sum.in.3b", "sum.out.3b", "sum-3-b"),
+  ("in/max.txt", "out/max.txt", "max"),
+  ("input/input00.txt", "output/output00.txt", "0"),
+  ("secret/4/input.txt", "secret/4/output.txt", "secret/4"),
+  ("input.txt", "output.txt", "test"),
+  ("no_answer.in", "no_answer.out", "no-answer"),
+  ("out_of_range.in", "out_of_range.out", "out-of-range"),
+  ("입력1.txt", "출력1.txt", "1"),
+  ("예제/입력 1.txt", "예제/정답 1.txt", "예제/1"),
+]
+
+test "each naming habit gives an input and its answer one name" {
+  for (input, answer, name) in habits {
+    expect classify(input) == :test_file(:input, name)
+    expect classify(answer) == :test_file(:answer, name)
+  }
+}
+
+test "a name from a Mac is the same name" {
+  expect classify(unicode.nfd("예제/입력1.txt")) == :test_file(:input, "예제/1")
+}
+
+test "code and documents aren't tests" {
+  path = each("gen.py", "input_gen.cpp", "in/gen.py", "README", "readme.txt", "문제.hwp")
+  expect classify(path) == :accessory
+}
+
+test "it doesn't guess" {
+  path = each("group.txt", "1.q", "tests.zip", "input.7z", "output_in_range.txt", "in/out1.txt")
+  expect classify(path) == :unknown
+}
+
+test canonical {
+  "Big_01"   => "big-1"
+  "big.1"    => "big-1"
+  "sub1/000" => "sub-1/0"
+  "1_2"      => "1-2"
+  "12"       => "12"
+  "a+b"      => "a+b"
+}
+
+test "names sort as people count" {
+  sorted = ["2", "10", "99999999999999999999", "big-2", "big-10", "sample/1", "secret/1"]
+  expect sorted.reversed().sorted_by(name => sort_key(name)) == sorted
+}
+
+test "a test's name can be written in a group list as it's shown" (path: Text) {
+  if classify("{path}.in") is :test_file(_, name) { expect canonical(name) == name }
+}
