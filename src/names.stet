@@ -1,10 +1,7 @@
 // Reads a file's path, in any of the authors' naming habits, as a test's name and a role in it.
 import unicode
 
-pub table Role | noun: Str {
-  input        | "input"
-  answer       | "answer"
-}
+pub type Role = input | answer
 
 pub type Kind =
   | test_file(role: Role, test_name: Text)
