@@ -1,0 +1,98 @@
+// Reads groups.txt, which says which tests are public and how they're scored:
+//
+//     examples: 1 2
+//     group small 30: 1..5
+//     group large 70: @small big_*  # @ includes another group
+import unicode
+import ./coverage { Group }
+import ./names
+import ./refusal { Refusal }
+import ./selectors { Catalog }
+
+pub const file_name = "groups.txt"
+
+pub data Heading { name: Text, points: u64? }
+
+// There's a heading for each group. A test that isn't among the examples is hidden.
+pub data GroupList {
+  examples: Set<Size> = Set(),
+  headings: List<Heading> = [],
+  groups: List<Group> = [],
+}
+
+// Two headings with the same key are about the same group.
+pub fn Heading.key(self) -> Text { names.fold(@name) }
+
+// A line of the examples has no heading.
+type Line { number: Int, heading: Heading?, members: List<Text> }
+
+// The result refers to each test by its position in `test_names`.
+pub fn parse(contents: [u8], test_names: [Text]) -> GroupList {
+  text = contents.utf8() else fail Refusal.of("it has to be saved as UTF-8")
+  lines = parse_lines(text.trim_prefix("\u{feff}").replace("\r\n", "\n").replace("\r", "\n"))
+
+  var list = GroupList {}, by_key = Map<Text, Size>(), reasons = List<Text>()
+  for line in lines {
+    heading = line.heading else continue
+    if by_key.has(heading.key()) {
+      reasons.push("line {line.number}: the group {heading.name} is already defined")
+    }
+
+    by_key[heading.key()] = list.headings.size
+    list.headings.push(heading)
+  }
+
+  catalog = Catalog(test_names)
+  for line in lines {
+    var group = Group {}
+    for member in line.members {
+      if line.heading is not none and member.strip_prefix("@") is some(name) {
+        match by_key.get(names.fold(name)) {
+          some(included) => group.includes.push_unique(included)
+          none => reasons.push("line {line.number}: there's no group {name} in this list")
+        }
+      } else {
+        group.tests.extend(catalog.select(member)) catch refusal {
+          reasons.append(refusal.about("line {line.number}").reasons)
+        }
+      }
+    }
+
+    if line.heading is none { list.examples.add_all(group.tests) } else { list.groups.push(group) }
+  }
+
+  if not reasons.is_empty() { fail Refusal { reasons } }
+  list
+}
+
+fn parse_lines(text: Str) -> List<Line> {
+  var lines = List<Line>(), reasons = List<Text>()
+  for at, written in text.lines() {
+    number = at + 1
+    words = unicode.words(written)
+    content = words[..words.find_where(word => word.starts_with("#")) else words.size].join(" ")
+    if content.is_empty() { continue }
+    match parse_line(number, content) {
+      some(line) => lines.push(line)
+      none => reasons.push(
+        "line {number}: expected `examples: TESTS` or `group NAME POINTS: TESTS`, with whole points"
+      )
+    }
+  }
+
+  if not reasons.is_empty() { fail Refusal { reasons } }
+  lines
+}
+
+fn parse_line(number: Int, content: Str) -> Line? {
+  (head, body) = content.cut(':')
+  members = unicode.words(try body).map(word => Text(word))
+  heading: Heading? = match unicode.words(head)[..] {
+    ["examples"] => none
+    ["group", name] => Heading { name, points: none }
+    ["group", name, points] => Heading { name, points: try points.to_u64() }
+    else => return none
+  }
+
+  Line { number, heading, members }
+}
