@@ -1,4 +1,4 @@
-// Reads groups.txt, which says which tests are public and how they're scored:
+// Reads and writes groups.txt, which says which tests are public and how they're scored:
 //
 //     examples: 1 2
 //     group small 30: 1..5
@@ -95,4 +95,45 @@ fn parse_line(number: Int, content: Str) -> Line? {
   }
 
   Line { number, heading, members }
+}
+
+// Names the tests of a merged set: 01, 02 and so on, padded so that they sort as text.
+pub fn numbered_names(count: Size) -> List<Text> {
+  width = max(2, "{count}".size)
+  List.filled_by(count, at => (at + 1).zero_pad(width))
+}
+
+// Writes the list of a merged set that has `count` tests.
+pub fn render(list: GroupList, count: Size) -> Text {
+  test_names = numbered_names(count)
+  var text = "examples:{runs_of(list.examples, test_names)}\n"
+  for at, group in list.groups {
+    heading = list.headings[at]
+    points = heading.points.map(amount => " {amount}") else ""
+    includes = group.includes.map(included => " @{list.headings[included].name}").join("")
+    text.add("group {heading.name}{points}:{includes}{runs_of(group.tests, test_names)}\n")
+  }
+
+  // The site goes by this text, so a slip in it would undo all that's proved about the list.
+  read_back = parse(text.bytes, test_names.map(names.canonical)) catch _ {
+    panic("the new group list can't be read")
+  }
+
+  if read_back != list { panic("the new group list doesn't say what was meant") }
+  text
+}
+
+// As in " 01..04 07".
+fn runs_of(tests: Set<Size>, test_names: [Text]) -> Text {
+  var text = ""
+  for at in tests.keys().sorted() {
+    follows = at > 0 and tests.has(at - 1)
+    if not follows {
+      text.add(" {test_names[at]}")
+    } else if not tests.has(at + 1) {
+      text.add("..{test_names[at]}")
+    }
+  }
+
+  text
 }

@@ -47,3 +47,33 @@ test "a line that isn't understood is refused" {
   )
   expect parsed([0xb0, 0xa1]) fails Refusal.of("it has to be saved as UTF-8")
 }
+
+test "a list is written with ranges" {
+  list = GroupList {
+    examples: Set.of([1, 0]),
+    headings: [Heading { name: "작은", points: 30 }, Heading { name: "Rest", points: none }],
+    groups: [Group { tests: Set.of([9, 0, 1, 2, 4]) }, Group { includes: [0] }],
+  }
+
+  expect render(list, 10) == "examples: 01..02\ngroup 작은 30: 01..03 05 10\ngroup Rest: @작은\n"
+}
+
+test "the numbers grow wider at the hundredth test" {
+  expect numbered_names(99)[0] == "01" and numbered_names(100)[0] == "001"
+}
+
+// `render` reads its own text back, so these fail by its panic.
+test "any choice of tests can be written" (examples: List<u8>, members: List<u8>, points: u64?) {
+  list = GroupList {
+    examples: Set.of(examples.map(at => Size(at))),
+    headings: [Heading { name: "a", points }],
+    groups: [Group { tests: Set.of(members.map(at => Size(at))) }],
+  }
+
+  expect render(list, 256).lines().size == 2
+}
+
+test "any name that an author may give a group can be written" (name: Text) {
+  list = parse("group {name} 1: @{name}", []) catch _ { return }
+  expect parse(render(list, 0), []) == list
+}
