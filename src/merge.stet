@@ -1,0 +1,172 @@
+// Decides what one problem's merged set holds. It reads and writes nothing.
+import ./coverage { Group }
+import ./group_list { GroupList, Heading }
+import ./numbering { Numbering, OldTest }
+import ./refusal { Refusal }
+import ./regrouping
+
+// `source` is the position of the author's folder on the command line, and the paths are below it.
+pub data SourceFile { source: Size, path: Text, shown: Text }
+
+pub data SourceTest { input: SourceFile, answer: SourceFile, contents: OldTest }
+
+// What one author has for the problem. The groups refer to `tests` by position.
+pub data Contribution {
+  folder: Text,
+  tests: List<SourceTest>,
+  headings: List<Heading>,
+  groups: List<Group>,
+}
+  where headings.size == groups.size,
+    every group in groups {
+      every included in group.includes { included < groups.size }
+    }
+
+// `olds` has the tests of every contribution, in order. `notes` is what the operator should know.
+pub data Merged { olds: List<SourceTest>, numbering: Numbering, list: GroupList, notes: List<Text> }
+
+pub fn merge(contributions: [Contribution]) -> Merged {
+  olds = contributions.flat_map(contribution => copy contribution.tests)
+  if olds.is_empty() { fail Refusal.of("there are no tests") }
+
+  numbered = numbering.renumber(olds.map(old_test => old_test.contents)) catch _ {
+    fail Refusal { reasons: describe_disputes(olds) }
+  }
+
+  headings = pool_headings(contributions)
+  (old_groups, targets) = pool_groups(contributions, numbered.new_positions, headings)
+  list = GroupList {
+    examples: public_positions(numbered),
+    headings: headings.values(),
+    groups: regrouping.regroup(old_groups, targets, headings.size),
+  }
+
+  notes = withdrawn_examples(olds, numbered)
+    + written_out_inclusions(old_groups, targets, list)
+    + ungrouped_tests(olds, numbered, list)
+  Merged { olds, numbering: numbered, list, notes }
+}
+
+fn public_positions(numbered: Numbering) -> Set<Size> {
+  claim every at: Size {
+    result.has(at) == (at < numbered.tests.size and numbered.tests[at].is_public)
+  }
+
+  var positions = Set<Size>()
+  for at, new_test in numbered.tests {
+    if new_test.is_public { positions.add(at) }
+  }
+
+  positions
+}
+
+// Returns the merged headings by key. A group has its first spelling, and the points that its
+// authors agree on. An author may leave the points to the others.
+fn pool_headings(contributions: [Contribution]) -> Map<Text, Heading> {
+  var headings = Map<Text, Heading>(), set_by = Map<Text, Text>(), reasons = List<Text>()
+  for contribution in contributions {
+    for heading in contribution.headings {
+      key = heading.key()
+      edit pooled = headings.get_or_insert(key, heading)
+      points = heading.points else continue
+      agreed = pooled.points else points
+      first_folder = set_by.get_or_insert(key, contribution.folder)
+      pooled.points = agreed
+      if points != agreed {
+        reasons.push(
+          "the group {pooled.name} is worth {agreed} in {first_folder}, but {points} in {contribution.folder}"
+        )
+      }
+    }
+  }
+
+  if not reasons.is_empty() { fail Refusal { reasons } }
+  headings
+}
+
+// Puts every author's groups in one list, with the tests' new positions, and says which heading
+// each comes under.
+fn pool_groups(
+  contributions: [Contribution],
+  new_positions: [Size],
+  headings: Map<Text, Heading>,
+) -> (List<Group>, List<Size>) {
+  claim regrouping.fits(result.0, result.1, headings.size)
+
+  keys = headings.keys()
+  var groups = List<Group>(), targets = List<Size>(), first_test = 0
+  for contribution in contributions {
+    invariant regrouping.fits(groups, targets, headings.size)
+
+    positions = new_positions[first_test..first_test + contribution.tests.size]
+    first_test += contribution.tests.size
+    first_group = groups.size
+    groups.append(contribution.groups.map(group => Group {
+      tests: Set.of(group.tests.map(at => positions[at])),
+      includes: group.includes.map(at => Size(first_group + at)),
+    }))
+
+    targets.append(contribution.headings.map(heading => {
+      keys.find(heading.key()) else panic("every heading was pooled")
+    }))
+  }
+
+  (groups, targets)
+}
+
+fn describe_disputes(olds: [SourceTest]) -> List<Text> {
+  numbering.disputes(olds.map(old_test => old_test.contents)).map(dispute => {
+    inputs = dispute.flat_map(side => side.map(at => olds[at].input.shown))
+    answers = dispute.map(side => side.map(at => olds[at].answer.shown).join(" = "))
+    "the input {inputs.join(" = ")} has different answers: {answers.join(" against ")}"
+  })
+}
+
+fn withdrawn_examples(olds: [SourceTest], numbered: Numbering) -> List<Text> {
+  var hidden_copies = Map<Size, Text>(), notes = List<Text>()
+  for at, old_test in reverse olds {
+    if not old_test.contents.is_public {
+      hidden_copies[numbered.new_positions[at]] = old_test.input.shown
+    }
+  }
+
+  for at, old_test in olds {
+    if old_test.contents.is_public
+        and hidden_copies.get(numbered.new_positions[at]) is some(hidden) {
+      notes.push(
+        "{old_test.input.shown} is no longer an example, since {hidden} is the same and is hidden"
+      )
+    }
+  }
+
+  notes
+}
+
+fn written_out_inclusions(old_groups: [Group], targets: [Size], list: GroupList) -> List<Text> {
+  var notes = Set<Text>()
+  for at, group in old_groups {
+    for included in group.includes {
+      if list.groups[targets[at]].includes.has(targets[included]) { continue }
+      outer = list.headings[targets[at]].name
+      inner = list.headings[targets[included]].name
+      notes.add(
+        "{outer} now lists the tests that it had from {inner}, since @{inner} would add others"
+      )
+    }
+  }
+
+  notes.keys()
+}
+
+// Only matters in a problem that's scored by groups, where such a test counts for nothing.
+fn ungrouped_tests(olds: [SourceTest], numbered: Numbering, list: GroupList) -> List<Text> {
+  var notes = List<Text>()
+  if list.groups.is_empty() { return notes }
+  for at, new_test in numbered.tests {
+    if not new_test.is_public and not list.groups.any(group => group.tests.has(at)) {
+      notes.push("{olds[new_test.origin].input.shown} is hidden and in no group")
+    }
+  }
+
+  notes
+}
