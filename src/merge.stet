@@ -16,6 +16,7 @@ pub data Contribution {
   tests: List<SourceTest>,
   headings: List<Heading>,
   groups: List<Group>,
+  accessories: List<Text> = [],
 }
   where headings.size == groups.size,
     every group in groups {
@@ -44,6 +45,7 @@ pub fn merge(contributions: [Contribution]) -> Merged {
   notes = withdrawn_examples(olds, numbered)
     + written_out_inclusions(old_groups, targets, list)
     + ungrouped_tests(olds, numbered, list)
+    + accessories_left_out(contributions)
   Merged { olds, numbering: numbered, list, notes }
 }
 
@@ -169,4 +171,11 @@ fn ungrouped_tests(olds: [SourceTest], numbered: Numbering, list: GroupList) -> 
   }
 
   notes
+}
+
+fn accessories_left_out(contributions: [Contribution]) -> List<Text> {
+  contributions.filter_map(contribution => {
+    if contribution.accessories.is_empty() { return none }
+    "{contribution.folder}: left out, as no part of a test: {contribution.accessories.join(", ")}"
+  })
 }

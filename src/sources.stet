@@ -1,0 +1,135 @@
+// Reads the authors' folders. They come from other people, so no link in them is followed.
+import cores
+import io
+import unicode
+import ./fingerprint { Fingerprint, Fingerprinter }
+import ./group_list { GroupList }
+import ./merge { Contribution, SourceFile, SourceTest }
+import ./names
+import ./numbering { OldTest }
+import ./pairing { Pair }
+import ./refusal { Refusal }
+
+// One author's folder, which has a folder for each problem. `name` is as the operator wrote it.
+pub type Source { name: Text, folder: io.Folder }
+
+pub fn Source.open(path: Path, name: Str) -> Source {
+  Source { name: name.trim_prefix("./").trim_suffix("/"), folder: io.Folder.open_to_read(path) }
+}
+
+fn Source.shown(self, path: Str) -> Text { "{@name}/{path}" }
+
+// A problem's folder in one of the sources.
+pub data Place { source: Size, folder: Text }
+
+// `strays` are files that may hold tests, but aren't in any problem's folder.
+pub data Survey { problems: Map<Text, List<Place>> = Map(), strays: List<Text> = [] }
+
+pub fn survey(sources: [Source]) -> Survey {
+  var found = Survey {}
+  for at, source in sources {
+    for entry in source.folder.list() {
+      if is_clutter(entry.name) { continue }
+
+      // A link may stand for a problem's folder, so it has to stop that problem.
+      if entry.stat.kind is :folder | :link {
+        place = Place { source: at, folder: entry.name }
+        found.problems.get_or_insert(unicode.nfc(entry.name), []).push(place)
+      } else if names.classify(entry.name) is not :accessory {
+        found.strays.push(source.shown(entry.name))
+      }
+    }
+  }
+
+  found
+}
+
+// What editors, version control and a Mac's zip files leave around.
+fn is_clutter(path: Str) -> Bool {
+  path.split('/').any(name => name.starts_with(".") or name == "__MACOSX")
+}
+
+// Reads every author's part of a problem. If one part can't be read, the problem is refused, since
+// that part might hide a test or contradict an answer.
+pub fn read_problem(sources: [Source], places: [Place]) -> List<Contribution> {
+  var contributions = List<Contribution>(), reasons = List<Text>()
+  for place in places {
+    contributions.push(sources[place.source].read_contribution(place)) catch e {
+      match e {
+        Refusal(refusal) => reasons.extend(refusal.reasons)
+        io.Error(failure) => reasons.push(failure.unquoted())
+      }
+    }
+  }
+
+  if not reasons.is_empty() { fail Refusal { reasons } }
+  contributions
+}
+
+fn Source.read_contribution(self, place: Place) -> Contribution {
+  shown = @shown(place.folder)
+  folder = @folder.subfolder(place.folder)
+  paths = regular_files(folder) catch Refusal(refusal) { fail refusal.about(shown) }
+  list_name = paths.first_where(path => path.equals_no_case_ascii(group_list.file_name))
+  paired = pairing.pair_files(paths.filter(path => path != list_name)) catch refusal {
+    fail refusal.about(shown)
+  }
+
+  list = if list_name is some(name) {
+    group_list.parse(
+      folder.read(name),
+      paired.pairs.map(pair => pair.name),
+    ) catch Refusal(refusal) {
+      fail refusal.about("{shown}/{name}")
+    }
+  } else {
+    GroupList {}
+  }
+
+  fingerprints = cores.map(paired.pairs, pair => {
+    (fingerprint_of(folder, pair.input), fingerprint_of(folder, pair.answer))
+  })
+
+  tests = List.filled_by(paired.pairs.size, at => {
+    (input, answer) = fingerprints[at]
+    SourceTest {
+      input: @file(place, paired.pairs[at].input),
+      answer: @file(place, paired.pairs[at].answer),
+      contents: OldTest { input, answer, is_public: list.examples.has(at) },
+    }
+  })
+
+  Contribution {
+    folder: shown,
+    tests,
+    headings: list.headings,
+    groups: list.groups,
+    accessories: paired.accessories,
+  }
+}
+
+fn Source.file(self, place: Place, name: Str) -> SourceFile {
+  path = "{place.folder}/{name}"
+  SourceFile { source: place.source, path, shown: @shown(path) }
+}
+
+fn regular_files(folder: io.Folder) -> List<Text> {
+  entries = folder.walk(enter: path => not is_clutter(path)).filter(entry => {
+    entry.stat.kind is not :folder and not is_clutter(entry.name)
+  })
+
+  odd = entries.filter(entry => entry.stat.kind is not :file)
+  if not odd.is_empty() {
+    fail Refusal {
+      reasons: odd.map(entry => "{entry.name} is a {entry.stat.kind.name}, not a file"),
+    }
+  }
+
+  entries.map(entry => entry.name)
+}
+
+fn fingerprint_of(folder: io.Folder, path: Str) -> Fingerprint {
+  var fingerprinter = Fingerprinter()
+  folder.open(path).read_with(chunk => fingerprinter.add(chunk))
+  fingerprinter.finish()
+}
