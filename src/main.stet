@@ -2,22 +2,28 @@
 import cli
 import io
 import printf
+import ./layout
+import ./output
 import ./merge { Merged }
 import ./sources { Place, Source }
 
 // Merges the authors' tests for each problem into one numbered set.
 // Each SOURCE is one author's folder, which has a folder for each problem.
-data Options { sources: Folders }
+data Options {
+  sources: Folders,
+  out: cli.File,  // the folder that gets a folder for each merged problem
+}
 
 type Folders = List<cli.File> where it.size > 0
 
-Options is cli.Cli { sources as "SOURCE" }
+Options is cli.Cli { sources as "SOURCE", out as "-o --out FOLDER" }
 
 // A reason why no problem can be merged.
 data CannotStart { message: Text }
 
 // Returns whether everything in the sources was merged.
 fn run(options: Options) -> Bool {
+  refuse_overlap(options)
   authors = options.sources.map(source => Source.open(source.path(), source.text()))
   survey = sources.survey(authors)
   for stray in survey.strays {
@@ -28,9 +34,10 @@ fn run(options: Options) -> Bool {
     fail CannotStart { message: "no problems were found: a SOURCE needs a folder for each" }
   }
 
+  out = io.Folder.open_or_create(options.out.path())
   var is_complete = survey.strays.is_empty()
   for problem in survey.problems.keys().sorted() {
-    merge_problem(authors, problem, survey.problems[problem]) catch refusal {
+    merge_problem(out, authors, problem, survey.problems[problem]) catch refusal {
       print_error("{problem}: stopped")
       for reason in refusal.reasons { print_error("  {reason}") }
       is_complete = false
@@ -40,9 +47,20 @@ fn run(options: Options) -> Bool {
   is_complete
 }
 
-fn merge_problem(authors: [Source], problem: Str, places: [Place]) {
+// Writing inside a source would change it, and the next run would take the output for a problem.
+fn refuse_overlap(options: Options) {
+  out = options.out.path()
+  for source in options.sources {
+    if io.is_within(out, source.path()) or io.is_within(source.path(), out) {
+      fail CannotStart { message: "--out and {source.text()} can't be inside one another" }
+    }
+  }
+}
+
+fn merge_problem(out: io.Folder, authors: [Source], problem: Str, places: [Place]) {
   merged = merge.merge(sources.read_problem(authors, places))
-  print("{problem}: can be merged, {summary(merged)}")
+  output.save(out, problem, layout.files_of(merged), authors)
+  print("{problem}: merged, {summary(merged)}")
   for note in merged.notes { print("  {note}") }
 }
 

@@ -1,7 +1,8 @@
 // These tests run the real main on a simulated machine.
 import file_details
+import io
 import unicode
-import server/scenarios { CommandResult, main_host, run_command, write_file }
+import server/scenarios { CommandResult, main_host, read_file, run_command, write_file }
 
 // Lee repeats Kim's second test with Windows line endings, and names files in another way.
 fn with_authors(scene: fn()) {
@@ -22,9 +23,25 @@ fn with_authors(scene: fn()) {
 
 const sum_summary = "3 tests from 4, 1 example, 2 groups\n"
 
-test "two authors' tests are counted once" with scenarios {
+fn names_in(folder: Path) -> List<Text> { main_host().run_function(() => io.list_names(folder)) }
+
+test "two authors' tests become one numbered set" with scenarios {
   with_authors(() => {
-    expect run_command("kim lee") == CommandResult { stdout: "sum: can be merged, {sum_summary}" }
+    expect run_command("-o out kim lee") == CommandResult { stdout: "sum: merged, {sum_summary}" }
+    expect names_in("out/sum")
+      == ["01.in", "01.out", "02.in", "02.out", "03.in", "03.out", "groups.txt", "renumbering.csv"]
+    expect read_file("out/sum/02.in") == "5 5\n" and read_file("out/sum/02.out") == "10\n"
+    expect read_file("out/sum/03.in") == "900 100\r\n" and read_file("out/sum/03.out") == "1000\r\n"
+    expect read_file("out/sum/groups.txt")
+      == "examples: 01\ngroup small 30: 01..02\ngroup all 70: @small 02..03\n"
+    expect read_file("out/sum/renumbering.csv") == """
+      old_input,old_answer,new_test,visibility
+      kim/sum/1.in,kim/sum/1.out,01,public
+      kim/sum/2.in,kim/sum/2.out,02,hidden
+      lee/sum/input1.txt,lee/sum/output1.txt,03,hidden
+      lee/sum/input2.txt,lee/sum/output2.txt,02,hidden
+
+      """
   })
 }
 
@@ -39,11 +56,13 @@ test "a contradiction stops that problem alone" with scenarios {
       write_file(path, text)
     }
 
-    expect run_command("kim lee") == CommandResult {
+    expect run_command("-o out kim lee") == CommandResult {
       exit_code: 1,
-      stdout: "sum: can be merged, {sum_summary}",
+      stdout: "sum: merged, {sum_summary}",
       stderr: "max: stopped\n  the input kim/max/1.in = lee/max/7 has different answers: kim/max/1.out against lee/max/7.a\n",
     }
+
+    expect names_in("out") == ["sum"]
   })
 }
 
@@ -51,7 +70,7 @@ test "every author's mistakes are reported at once" with scenarios {
   with_authors(() => {
     write_file("kim/sum/3\u{1b}[2J.in", "")
     write_file("lee/sum/groups.txt", "group all: 1..3")
-    expect run_command("kim lee") == CommandResult {
+    expect run_command("-o out kim lee") == CommandResult {
       exit_code: 1,
       stderr: """
         sum: stopped
@@ -69,9 +88,9 @@ test "clutter is passed over, and other files are named" with scenarios {
       write_file("kim/{path}", "")
     }
 
-    expect run_command("kim lee") == CommandResult {
+    expect run_command("-o out kim lee") == CommandResult {
       exit_code: 1,
-      stdout: "sum: can be merged, {sum_summary}  kim/sum: left out, as no part of a test: gen.py\n",
+      stdout: "sum: merged, {sum_summary}  kim/sum: left out, as no part of a test: gen.py\n",
       stderr: "kim/max.zip is left out, since it's in no problem's folder\n",
     }
   })
@@ -84,7 +103,7 @@ test "a Korean name from a Mac is the same problem" with scenarios {
       write_file("{folder}/1.out", "1")
     }
 
-    expect run_command("b a").stdout == "덧셈: can be merged, 1 test from 2, 0 examples, 0 groups\n"
+    expect run_command("-o out b a").stdout == "덧셈: merged, 1 test from 2, 0 examples, 0 groups\n"
   })
 }
 
@@ -95,7 +114,7 @@ test "a link stops its problem" with scenarios {
       file_details.make_symlink("sum", "kim/max")
     })
 
-    expect run_command("kim lee") == CommandResult {
+    expect run_command("-o out kim lee") == CommandResult {
       exit_code: 1,
       stderr: """
         max: stopped
@@ -110,9 +129,30 @@ test "a link stops its problem" with scenarios {
 
 test "a source that can't be read stops everything" with scenarios {
   with_authors(() => {
-    expect run_command("kim park")
+    expect run_command("-o out kim park")
       == CommandResult { exit_code: 2, stderr: "merge-tests: park: no such file or folder\n" }
-    expect run_command("kim/sum").exit_code == 2
+    expect run_command("-o out kim/sum").exit_code == 2
     expect run_command("").exit_code == 2
+  })
+}
+
+test "the output and a source can't be inside one another" with scenarios {
+  with_authors(() => {
+    expect run_command("-o {each("kim", "kim/merged", "lee/../kim/sum", ".")} kim")
+      == CommandResult {
+        exit_code: 2,
+        stderr: "merge-tests: --out and kim can't be inside one another\n",
+      }
+  })
+}
+
+test "a merged folder can be a source of the next merge" with scenarios {
+  with_authors(() => {
+    expect run_command("-o first kim").exit_code == 0
+    expect run_command("-o second first lee").exit_code == 0
+    expect run_command("-o direct kim lee").exit_code == 0
+    for name in names_in("direct/sum").filter(name => name != "renumbering.csv") {
+      expect read_file("second/sum/{name}") == read_file("direct/sum/{name}")
+    }
   })
 }

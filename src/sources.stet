@@ -133,3 +133,21 @@ fn fingerprint_of(folder: io.Folder, path: Str) -> Fingerprint {
   folder.open(path).read_with(chunk => fingerprinter.add(chunk))
   fingerprinter.finish()
 }
+
+// Passes a file on in chunks, and then fails unless it still holds what the merge was decided by.
+// Otherwise an author's edit could part an input from its answer, or put a hidden one in an
+// example.
+pub fn read_again<E>(
+  sources: [Source],
+  file: SourceFile,
+  expected: Fingerprint,
+  add: fn([u8]) fails E,
+) {
+  var fingerprinter = Fingerprinter()
+  sources[file.source].folder.open(file.path).read_with(chunk => {
+    fingerprinter.add(chunk)
+    add(chunk)
+  })
+
+  if fingerprinter.finish() != expected { fail Refusal.of("{file.shown} changed during the merge") }
+}

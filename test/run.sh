@@ -5,4 +5,5 @@ set -eu
 mkdir -p kim/sum
 echo '1 2' > kim/sum/1.in
 echo 3 > kim/sum/1.out
-"$PROGRAM" kim | grep -q '^sum: can be merged'
+"$PROGRAM" --out merged kim
+cmp kim/sum/1.in merged/sum/01.in
