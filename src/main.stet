@@ -3,7 +3,8 @@ import cli
 import io
 import printf
 import ./layout
-import ./output
+import ./output { Output }
+import ./refusal { Refusal }
 import ./merge { Merged }
 import ./sources { Place, Source }
 
@@ -34,12 +35,17 @@ fn run(options: Options) -> Bool {
     fail CannotStart { message: "no problems were found: a SOURCE needs a folder for each" }
   }
 
-  out = io.Folder.open_or_create(options.out.path())
+  out = Output.open(options.out.path())
   var is_complete = survey.strays.is_empty()
   for problem in survey.problems.keys().sorted() {
-    merge_problem(out, authors, problem, survey.problems[problem]) catch refusal {
+    merge_problem(out, authors, problem, survey.problems[problem]) catch e {
+      reasons: List<Text> = match e {
+        Refusal(refusal) => refusal.reasons
+        io.Error(failure) => [failure.unquoted()]
+      }
+
       print_error("{problem}: stopped")
-      for reason in refusal.reasons { print_error("  {reason}") }
+      for reason in reasons { print_error("  {reason}") }
       is_complete = false
     }
   }
@@ -57,10 +63,18 @@ fn refuse_overlap(options: Options) {
   }
 }
 
-fn merge_problem(out: io.Folder, authors: [Source], problem: Str, places: [Place]) {
+fn merge_problem(out: Output, authors: [Source], problem: Str, places: [Place]) {
   merged = merge.merge(sources.read_problem(authors, places))
-  output.save(out, problem, layout.files_of(merged), authors)
-  print("{problem}: merged, {summary(merged)}")
+  files = layout.files_of(merged)
+  outcome = if out.has(problem, files) {
+    out.sync()
+    "already merged"
+  } else {
+    out.save(problem, files, authors)
+    "merged"
+  }
+
+  print("{problem}: {outcome}, {summary(merged)}")
   for note in merged.notes { print("  {note}") }
 }
 

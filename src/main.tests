@@ -2,7 +2,10 @@
 import file_details
 import io
 import unicode
-import server/scenarios { CommandResult, main_host, read_file, run_command, write_file }
+import server/scenarios {
+  CommandResult, check_all_or_nothing, check_concurrent, main_host, read_file, run_command,
+  write_file,
+}
 
 // Lee repeats Kim's second test with Windows line endings, and names files in another way.
 fn with_authors(scene: fn()) {
@@ -155,4 +158,39 @@ test "a merged folder can be a source of the next merge" with scenarios {
       expect read_file("second/sum/{name}") == read_file("direct/sum/{name}")
     }
   })
+}
+
+test "a second run leaves finished problems, and merges those that were mended" with scenarios {
+  with_authors(() => {
+    write_file("kim/max/1.in", "1")
+    expect run_command("-o out kim lee").exit_code == 1
+    write_file("kim/max/1.out", "1")
+    expect run_command("-o out ./kim lee/") == CommandResult {
+      stdout: "max: merged, 1 test from 1, 0 examples, 0 groups\nsum: already merged, {sum_summary}",
+    }
+  })
+}
+
+test "an earlier merge that differs is never replaced" with scenarios {
+  with_authors(() => {
+    expect run_command("-o out kim lee").exit_code == 0
+    path = "out/sum/{each("02.in", "03.out", "04.in", "groups.txt", "renumbering.csv")}"
+    write_file(path, "edited")
+    expect run_command("-o out kim lee") == CommandResult {
+      exit_code: 1,
+      stderr: "sum: stopped\n  out/sum already holds something else: move it away, or choose another --out\n",
+    }
+
+    expect read_file(path) == "edited"
+  })
+}
+
+test "whatever fails, a problem's folder is whole or isn't there" with scenarios {
+  set_time_limit(120s)
+  with_authors(() => check_all_or_nothing("-o out kim lee"))
+}
+
+test "two merges into one folder act as if one ran after the other" with scenarios {
+  set_time_limit(120s)
+  with_authors(() => check_concurrent("-o out kim lee", each("-o out kim lee", "-o out lee kim")))
 }

@@ -1,4 +1,5 @@
 // Saves merged problems. Nothing else in the program changes the disk.
+import cores
 import error
 import file_trees
 import io
@@ -7,27 +8,63 @@ import ./layout { OutputFile }
 import ./refusal { Refusal }
 import ./sources { Source }
 
+// The folder of merged problems. Other runs wait until this is dropped.
+pub type Output { folder: io.Folder, lock: io.Lock }
+
+pub fn Output.open(path: Path) -> Output {
+  folder = io.Folder.open_or_create(path)
+  lock = folder.lock()
+
+  // A run that was killed may have left part of a problem under a hidden name.
+  _ = file_trees.remove_stale_trees_in(folder)
+  Output { folder, lock }
+}
+
+// Whether an earlier run has saved just these files. Anything else under the problem's name is
+// refused, since results may already have been translated by its numbers.
+pub fn Output.has(self, problem: Str, files: [OutputFile]) -> Bool {
+  if not @folder.exists(problem) { return false }
+
+  saved = @folder.subfolder(problem)
+  is_same = saved.list_names() == files.map(file => file.name).sorted()
+    and not cores.map(files, file => is_saved_in(saved, file)).has(false)
+  if not is_same {
+    fail Refusal.of(
+      "{@folder.name_of(problem)} already holds something else: move it away, or choose another --out"
+    )
+  }
+
+  true
+}
+
+fn is_saved_in(folder: io.Folder, file: OutputFile) -> Bool {
+  match file.contents {
+    :copied(_, expected) => sources.fingerprint_of(folder, file.name) == expected
+    :written(bytes) => folder.read(file.name) == bytes
+  }
+}
+
+// An earlier run may have been killed after it named a problem's folder, but before that was
+// durable.
+pub fn Output.sync(self) { @folder.sync() }
+
 // Saves the problem's folder whole or not at all, and never over anything. Only its owner may read
 // it, since it has hidden tests.
-pub fn save(out: io.Folder, problem: Str, files: [OutputFile], authors: [Source]) {
+pub fn Output.save(self, problem: Str, files: [OutputFile], authors: [Source]) {
   options = system.TreeOptions {
     max_total_bytes: Size.largest(),
     max_entries: Size.largest(),
     mode: 0o600,
   }
 
-  file_trees.save_tree_in_with(out, problem, options, tree => {
+  file_trees.save_tree_in_with(@folder, problem, options, tree => {
     for file in files {
       tree.add_file(file.name, add => match file.contents {
         :copied(from, expected) => sources.read_again(authors, from, expected, add)
         :written(bytes) => add(bytes)
       })
     }
-  }) catch e {
-    fail match e {
-      Refusal(refusal) => refusal
-      io.Error(failure) => Refusal.of(failure.unquoted())
-      error.Error(failure) => Refusal.of("can't save {out.name_of(problem)}: {failure}")
-    }
+  }) catch error.Error(failure) {
+    fail Refusal.of("can't save {@folder.name_of(problem)}: {failure}")
   }
 }

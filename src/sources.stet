@@ -128,7 +128,7 @@ fn regular_files(folder: io.Folder) -> List<Text> {
   entries.map(entry => entry.name)
 }
 
-fn fingerprint_of(folder: io.Folder, path: Str) -> Fingerprint {
+pub fn fingerprint_of(folder: io.Folder, path: Str) -> Fingerprint {
   var fingerprinter = Fingerprinter()
   folder.open(path).read_with(chunk => fingerprinter.add(chunk))
   fingerprinter.finish()
