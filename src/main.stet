@@ -12,7 +12,7 @@ import ./sources { Place, Source }
 // Each SOURCE is one author's folder, which has a folder for each problem.
 data Options {
   sources: Folders,
-  out: cli.File,  // the folder that gets a folder for each merged problem
+  out: cli.File?,  // where to save a folder for each problem. Without it, they're only checked
 }
 
 type Folders = List<cli.File> where it.size > 0
@@ -24,7 +24,7 @@ data CannotStart { message: Text }
 
 // Returns whether everything in the sources was merged.
 fn run(options: Options) -> Bool {
-  refuse_overlap(options)
+  if options.out is some(out) { refuse_overlap(out.path(), options.sources) }
   authors = options.sources.map(source => Source.open(source.path(), source.text()))
   survey = sources.survey(authors)
   for stray in survey.strays {
@@ -35,7 +35,7 @@ fn run(options: Options) -> Bool {
     fail CannotStart { message: "no problems were found: a SOURCE needs a folder for each" }
   }
 
-  out = Output.open(options.out.path())
+  out: Output? = if options.out is some(folder) { Output.open(folder.path()) } else { none }
   var is_complete = survey.strays.is_empty()
   for problem in survey.problems.keys().sorted() {
     merge_problem(out, authors, problem, survey.problems[problem]) catch e {
@@ -54,28 +54,43 @@ fn run(options: Options) -> Bool {
 }
 
 // Writing inside a source would change it, and the next run would take the output for a problem.
-fn refuse_overlap(options: Options) {
-  out = options.out.path()
-  for source in options.sources {
+fn refuse_overlap(out: Path, folders: [cli.File]) {
+  for source in folders {
     if io.is_within(out, source.path()) or io.is_within(source.path(), out) {
       fail CannotStart { message: "--out and {source.text()} can't be inside one another" }
     }
   }
 }
 
-fn merge_problem(out: Output, authors: [Source], problem: Str, places: [Place]) {
+fn merge_problem(out: Output?, authors: [Source], problem: Str, places: [Place]) {
+  // Nothing is saved for a problem that couldn't be read in full, or whose merge was stopped.
+  claim before Output.save(_, _, _, _) {
+    sources.read_problem returned _ and merge.merge returned _
+  }
+
+  claim never uses files except [files.read, Output.save, Output.sync]
+
   merged = merge.merge(sources.read_problem(authors, places))
-  files = layout.files_of(merged)
-  outcome = if out.has(problem, files) {
-    out.sync()
-    "already merged"
+  outcome = if out is some(folder) {
+    deliver(folder, authors, problem, merged)
   } else {
-    out.save(problem, files, authors)
-    "merged"
+    "can be merged"
   }
 
   print("{problem}: {outcome}, {summary(merged)}")
   for note in merged.notes { print("  {note}") }
+}
+
+// Returns what happened, for the report.
+fn deliver(out: Output, authors: [Source], problem: Str, merged: Merged) -> Text {
+  planned = layout.files_of(merged)
+  if out.has(problem, planned) {
+    out.sync()
+    return "already merged"
+  }
+
+  out.save(problem, planned, authors)
+  "merged"
 }
 
 fn summary(merged: Merged) -> Text {

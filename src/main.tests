@@ -194,3 +194,11 @@ test "two merges into one folder act as if one ran after the other" with scenari
   set_time_limit(120s)
   with_authors(() => check_concurrent("-o out kim lee", each("-o out kim lee", "-o out lee kim")))
 }
+
+test "without --out, it reports and writes nothing" with scenarios {
+  with_authors(() => {
+    changes = main_host().edit_disk(disk => disk.changes_tried)
+    expect run_command("kim lee") == CommandResult { stdout: "sum: can be merged, {sum_summary}" }
+    expect main_host().edit_disk(disk => disk.changes_tried) == changes
+  })
+}
