@@ -2,8 +2,62 @@
 # Tries the built program, $PROGRAM, on a real disk. It runs in an empty folder.
 set -eu
 
-mkdir -p kim/sum
-echo '1 2' > kim/sum/1.in
-echo 3 > kim/sum/1.out
-"$PROGRAM" --out merged kim
-cmp kim/sum/1.in merged/sum/01.in
+# Runs the program, saves what it prints in the files out and err, and checks its exit code.
+expect_exit() {
+  expected_code=$1
+  shift
+  code=0
+  "$PROGRAM" "$@" > out 2> err || code=$?
+  if [ "$code" != "$expected_code" ]; then
+    echo "$*: expected exit code $expected_code, but got $code: $(cat err)"
+    exit 1
+  fi
+}
+
+expect_text() {
+  LC_ALL=C grep -qF -- "$2" "$1" || { echo "expected '$2' in $1, but got: $(cat "$1")"; exit 1; }
+}
+
+# A zip file from Korean Windows leaves names in CP949, which isn't UTF-8.
+cp949=$(printf '\277\271\301\246')
+mkdir -p kim/sum lee/sum "lee/$cp949"
+printf '1 2\n' > kim/sum/1.in
+printf '3\n' > kim/sum/1.out
+printf '\000\377\r\n' > "lee/sum/$cp949,1.in"
+printf '0\r\n' > "lee/sum/$cp949,1.out"
+cp kim/sum/1.in kim/sum/1.out "lee/$cp949"
+tar cf before.tar kim lee
+
+expect_exit 0 --out site/merged kim lee
+cmp kim/sum/1.in site/merged/sum/01.in
+cmp "lee/sum/$cp949,1.in" site/merged/sum/02.in
+cmp kim/sum/1.out "site/merged/$cp949/01.out"
+expect_text site/merged/sum/renumbering.csv "\"lee/sum/$cp949,1.in\","
+
+# The sources are as they were, and other users can't read the hidden tests.
+tar cf after.tar kim lee
+cmp before.tar after.tar
+[ "$(stat -c %a site/merged/sum site/merged/sum/02.in | xargs)" = '700 600' ]
+
+expect_exit 0 --out site/merged kim lee
+expect_text out 'sum: already merged'
+
+# A link on the command line is followed, so it can't disguise an output inside a source.
+ln -s kim alias
+expect_exit 0 alias
+expect_exit 2 --out alias/merged kim
+[ ! -e kim/merged ]
+
+# An author can't hang the merge with a pipe, or have it copy the operator's files.
+mkdir -p park/pipe park/link
+mkfifo park/pipe/1.in
+echo secret > private
+ln -s ../../private park/link/1.in
+echo 1 | tee park/pipe/1.out > park/link/1.out
+expect_exit 1 --out other kim park
+expect_text err 'park/pipe: 1.in is a pipe'
+expect_text err 'park/link: 1.in is a link'
+[ "$(ls -A other)" = sum ]
+
+expect_exit 0 --help
+expect_text out usage

@@ -1,0 +1,33 @@
+#!/bin/sh
+# Merges more than a real contest has: 4,000 tests, 200 nested groups and a 100 MB input.
+set -eu
+
+mkdir -p kim/many lee/many kim/huge lee/huge
+for n in $(seq 2000); do
+  echo "$n" > "kim/many/$n.in"
+  echo "$n" > "kim/many/$n.out"
+  printf '%s\r\n' $((n + 1000)) > "lee/many/input$n.txt"
+  printf '%s\r\n' $((n + 1000)) > "lee/many/output$n.txt"
+done
+
+echo 'group g0:' > kim/many/groups.txt
+for n in $(seq 200); do
+  echo "group g$n 1: @g$((n - 1)) $((n * 10 - 9))..$((n * 10))"
+done >> kim/many/groups.txt
+cp kim/many/groups.txt lee/many
+
+# With lines of 9 bytes, some CR LF falls across the end of a chunk.
+yes 1234567 | head -n 12500000 > kim/huge/1.in
+yes "$(printf '1234567\r')" | head -n 12500000 > lee/huge/1.in
+echo 1 | tee kim/huge/1.out > lee/huge/1.out
+
+# Far fewer files may be open than there are tests.
+ulimit -n 128
+"$PROGRAM" --out merged kim lee > report
+diff - report <<END
+huge: merged, 1 test from 2, 0 examples, 0 groups
+many: merged, 3,000 tests from 4,000, 0 examples, 201 groups
+END
+cmp kim/huge/1.in merged/huge/01.in
+cmp lee/many/output2000.txt merged/many/3000.out
+grep -qx 'group g200 1: @g199 1991..2000 2991..3000' merged/many/groups.txt
