@@ -20,10 +20,14 @@ fn role_of_extension(extension: Str) -> Role? {
   if extension is "a" | "sol" { :answer } else { role_of_word(extension) }
 }
 
+const accessory_names: Set<Text> =
+  Set.of(["readme", "license", "makefile", "problem.json", "problem.xml", "renumbering.csv"])
+
+// Archives and data formats such as CSV aren't here, since a test could be in one.
 const accessory_extensions = Set.of(
   """
     c cc cpp cs cxx go h hpp java js kt py rb rs sh bat class exe o pyc
-    doc docx html hwp hwpx md pdf tex jpeg jpg png svg csv db ini json toml xml yaml yml
+    doc docx html hwp hwpx md pdf tex jpeg jpg png svg db ini toml yaml yml
     """.words()
     .map(word => Text(word))
 )
@@ -34,6 +38,8 @@ pub fn classify(path: Str) -> Kind {
   var folders = folded.split('/').list()
   file = folders.pop() else panic("a split has at least one part")
   plain = file.strip_suffix(".txt") else file.trim_suffix(".dat")
+  if accessory_names.has(plain) { return :accessory }
+
   (stem, last_part) = plain.cut_last('.')
   other_folders = folders.filter(folder => role_of_word(folder) is none)
 
@@ -46,7 +52,6 @@ pub fn classify(path: Str) -> Kind {
     if plain == file and not is_test_number(extension) { return :unknown }
   }
 
-  if plain is "readme" | "license" | "makefile" { return :accessory }
   words = words_of(plain)
   roles = folders.filter_map(folder => role_of_word(folder))
     + words.filter_map(word => role_of_word(word))

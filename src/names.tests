@@ -35,6 +35,11 @@ test "code and documents aren't tests" {
   expect classify(path) == :accessory
 }
 
+test "a data file is never passed over, unless it's a known one" {
+  expect classify(each("in/2.csv", "output2.json", "2.xml")) == :unknown
+  expect classify(each("renumbering.csv", "problem.xml")) == :accessory
+}
+
 test "it doesn't guess" {
   path = each("group.txt", "1.q", "tests.zip", "input.7z", "output_in_range.txt", "in/out1.txt")
   expect classify(path) == :unknown
