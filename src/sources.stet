@@ -14,7 +14,21 @@ import ./refusal { Refusal }
 pub type Source { name: Text, folder: io.Folder }
 
 pub fn Source.open(path: Path, name: Str) -> Source {
-  Source { name: name.trim_prefix("./").trim_suffix("/"), folder: io.Folder.open_to_read(path) }
+  Source { name: tidied(name), folder: io.Folder.open_to_read(path) }
+}
+
+// So that ./kim and kim/ give the same table as kim.
+fn tidied(name: Str) -> Text {
+  parts = name.split('/').filter(part => part != "" and part != ".").join("/")
+  if name.starts_with("/") { "/{parts}" } else if parts.is_empty() { "." } else { parts }
+}
+
+test tidied {
+  "./kim/"     => "kim"
+  ".//a/./kim" => "a/kim"
+  "../kim"     => "../kim"
+  "/srv/kim"   => "/srv/kim"
+  "./"         => "."
 }
 
 fn Source.shown(self, path: Str) -> Text { "{@name}/{path}" }
