@@ -27,6 +27,17 @@ pub data Contribution {
 pub data Merged { olds: List<SourceTest>, numbering: Numbering, list: GroupList, notes: List<Text> }
 
 pub fn merge(contributions: [Contribution]) -> Merged {
+  // The list of examples has no input that any author hid.
+  claim if succeeds {
+    every old_test in result.olds {
+      every at in result.list.examples {
+        old_test.contents.is_public
+          or result.olds[result.numbering.tests[at].origin].contents.input
+            != old_test.contents.input
+      }
+    }
+  }
+
   olds = contributions.flat_map(contribution => copy contribution.tests)
   if olds.is_empty() { fail Refusal.of("there are no tests") }
 
