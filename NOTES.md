@@ -15,3 +15,21 @@
 5. No test is lost, no input is there twice, and the table leads from every old test to the new one with its input.
 6. A problem's merged folder appears whole or not at all, whatever fails.
 7. The authors' folders and earlier merges are never changed.
+
+## Other rules
+- LF, CR LF and a lone CR are all line endings, in answers too. Trailing spaces, blank lines and a byte-order mark are real differences.
+- A problem is matched by its folder's exact name, apart from how Hangul is composed. A group's name also ignores case, and keeps its first spelling.
+- Points are whole numbers. Authors who give a group different points stop the problem, and one may leave them to the others.
+- A folder's name, such as sample/, never makes a test public. Only an `examples:` line does.
+- Being an example and being in a group are separate, so a test that becomes hidden stays in its groups.
+- A hidden test that's in no group is kept. If the problem has groups, the report names it.
+- groups.txt has to be UTF-8. A name, a range or a `*` pattern in it that misses a test stops the problem, and so does a group that's defined twice.
+- A `*` stands for whole words, so it has to follow `/`, `_`, `-` or `.`. `big_*` matches big1 and big_2, but not big or bigger1.
+- In groups.txt, a test may also go by the name of one of its files. A lone input.txt at the top of a problem's folder is the test `test`.
+- Two inputs or two answers for one name, such as 1.in and 01.in, stop the problem. So does a name that says both, such as in/out1.txt, and a problem with no tests.
+- A link, a pipe or a file that can't be read stops its problem. A source that can't be read stops the whole run before anything is written.
+- Names that start with a dot, and __MACOSX, are ignored without a word. So are source code and documents outside any problem's folder.
+- Numbers have two digits, or as many as the last one needs.
+- If the output already has a problem with the same files, it's reported as already merged. If they differ, the problem is stopped and the folder is left alone.
+- `--out` and a source can't be inside one another. Runs with the same `--out` take turns.
+- A killed run may leave a private folder whose name starts with .partial-tree in the output. The next run removes it.
