@@ -85,7 +85,7 @@ pub proof fn covers_its_parts(groups: [Group], at: Int) {
   }
 }
 
-pub proof fn covers_at_depth(groups: [Group], at: Int, position: Size, depth: Depth) {
+proof fn covers_at_depth(groups: [Group], at: Int, position: Size, depth: Depth) {
   require covers_within(groups, at, position, depth.levels)
   claim covers(groups, at, position)
 }

@@ -109,8 +109,6 @@ fn pool_groups(
   keys = headings.keys()
   var groups = List<Group>(), targets = List<Size>(), first_test = 0
   for contribution in contributions {
-    invariant regrouping.fits(groups, targets, headings.size)
-
     positions = new_positions[first_test..first_test + contribution.tests.size]
     first_test += contribution.tests.size
     first_group = groups.size

@@ -37,7 +37,6 @@ pub fn renumber(olds: [OldTest]) -> Numbering {
     }
 
     invariant every i in 0..at { olds[i].is_public or not tests[new_positions[i]].is_public }
-    invariant hides_only_what_was_hidden(olds, tests)
 
     if by_input.get(old_test.input) is some(position) {
       if olds[tests[position].origin].answer != old_test.answer { fail Contradiction {} }

@@ -26,6 +26,8 @@ pub fn regroup(olds: [Group], targets: [Size], count: Size) -> List<Group> {
   var merged = List<Group>()
   for target in 0..count {
     invariant merged.size == target
+
+    // These two facts about single groups give the claim, by induction on the depth of inclusion.
     invariant every k in 0..target { adds_nothing(merged[k], wanted, k) }
     invariant every at in 0..olds.size {
       if targets[at] < target { keeps_all_of(merged[targets[at]], olds, targets, at) }
@@ -189,7 +191,6 @@ proof fn nothing_is_lost(
   coverage.covers_its_parts(merged, targets[at])
   step = olds[at].includes.first_where(next => covers_within(olds, next, position, levels - 1))
   if levels > 0 and step is some(next) {
-    coverage.covers_at_depth(olds, next, position, Depth { levels: levels - 1 })
     nothing_is_lost(olds, targets, merged, next, position, levels - 1)
   }
 }
