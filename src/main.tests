@@ -1,11 +1,12 @@
 // These tests run the real main on a simulated machine.
+import csv
 import file_details
 import io
 import sim
 import unicode
 import server/scenarios {
-  CommandResult, check_all_or_nothing, check_concurrent, main_host, read_file, run_command,
-  write_file,
+  CommandResult, check_all_or_nothing, check_concurrent, main_host, read_file, remove_file,
+  run_command, write_file,
 }
 
 // Lee repeats Kim's second test with Windows line endings, and names files in another way.
@@ -97,6 +98,82 @@ test "clutter is passed over, and other files are named" with scenarios {
       stdout: "sum: merged, {sum_summary}  kim/sum: left out, as no part of a test: gen.py\n",
       stderr: "kim/max.zip is left out, since it's in no problem's folder\n",
     }
+  })
+}
+
+// Clutter as NOTES.md defines it. This mustn't call the program's own test.
+fn may_be_ignored(path: Str) -> Bool {
+  "/{path}".contains("/.") or "/{path}/".contains("/__MACOSX/")
+}
+
+// Names that other tools skip, or that are nearly clutter, and each mark at each end of a name.
+fn odd_names() -> List<Text> {
+  marks = List.filled_by(95, at => "{Char(u8(32 + at))}").filter(mark => mark != "/")
+  words = "__MACOSX __macosx __MACOSX2 x__MACOSX __pycache__ node_modules CVS tmp old build 예제"
+  words.words().map(word => Text(word)) + marks.flat_map(mark => ["{mark}xy", "yx{mark}"])
+}
+
+test "every test that isn't clutter is in the table, whatever it's called" with scenarios {
+  set_time_limit(120s)
+  (before, after) = each(("", "-"), ("", "/"), ("deep/er/", "/"))
+  scenarios.run(main, autostart: false, () => {
+    var expected = Set<(Text, Text)>()
+    for at, name in odd_names() {
+      stem = "kim/p/{before}{name}{after}{at}"
+      for ending in ["in", "out"] { write_file("{stem}.{ending}", "1") }
+      if not may_be_ignored(stem) { expected.add(("{stem}.in", "{stem}.out")) }
+    }
+
+    expect run_command("-o out kim")
+      == CommandResult { stdout: "p: merged, 1 test from {expected.size}, 0 examples, 0 groups\n" }
+
+    rows = csv.rows(read_file("out/p/renumbering.csv") else "", ',')
+    expect Set.of(rows[1..].map(row => (row[0], row[1]))) == expected
+  })
+}
+
+// Where a file that isn't part of a test may be, and the text around its name there and in the
+// report.
+table Extra   | path_start: Str | path_end: Str | report_start: Str | report_end: Str {
+  unknown     | "sum/"          | ".q"          | "whether "        | ".q is"
+  lone_input  | "sum/"          | ".in"         | ""                | ".in"
+  accessory   | "sum/"          | "/gen.py"     | " "               | "/gen.py"
+  stray       | ""              | ""            | "kim/"            | " is left out"
+  own_problem | ""              | "/7.q"        | "kim/"            | ": can't tell"
+}
+
+test "every other file is named in the report, unless it's clutter" with scenarios {
+  set_time_limit(120s)
+  extra = each(Extra.all)
+  with_authors(() => {
+    for name in odd_names() {
+      write_file("kim/{extra.path_start}{name}{extra.path_end}", "")
+    }
+
+    result = run_command("kim lee")
+    report = result.stdout + result.stderr
+    for name in odd_names() {
+      expect report.contains("{extra.report_start}{name}{extra.report_end}")
+        != may_be_ignored("{name}{extra.path_end}")
+    }
+  })
+}
+
+test "the group list is found in any case" with scenarios {
+  with_authors(() => {
+    remove_file("kim/sum/groups.txt")
+    write_file("kim/sum/{each("Groups.txt", "GROUPS.TXT")}", "examples: 2\ngroup small: 1")
+    expect run_command("-o out kim").exit_code == 0
+    expect read_file("out/sum/groups.txt") == "examples: 02\ngroup small: 01\n"
+  })
+}
+
+test "a second group list isn't passed over" with scenarios {
+  with_authors(() => {
+    write_file("kim/sum/{each("Groups.txt", "old/groups.txt")}", "examples: 2")
+    result = run_command("-o out kim")
+    expect result.exit_code == 1 and result.stderr.contains("groups.txt is an input or an answer")
+    expect names_in("out").is_empty()
   })
 }
 
