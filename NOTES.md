@@ -25,7 +25,7 @@
 - A hidden test that's in no group is kept. If the problem has groups, the report names it.
 - groups.txt has to be UTF-8. A name, a range or a `*` pattern in it that misses a test stops the problem, and so does a group that's defined twice.
 - A `*` stands for whole words, so it has to follow `/`, `_`, `-` or `.`. `big_*` matches big1 and big_2, but not big or bigger1.
-- In groups.txt, a test may also go by the name of one of its files. A lone input.txt at the top of a problem's folder is the test `test`.
+- In groups.txt, a test may also go by the name of a file that it really has, where `.txt`, `.dat` and a folder such as in/ may be left out. A word that could mean two tests, as `all.in` does beside all_in.in, stops the problem. A lone input.txt at the top of a problem's folder is the test `test`.
 - Two inputs or two answers for one name, such as 1.in and 01.in, stop the problem. So does a name that says both, such as in/out1.txt, and a problem with no tests.
 - A link, a pipe or a file that can't be read stops its problem. A source that can't be read stops the whole run before anything is written.
 - Names that start with a dot, and __MACOSX, are ignored without a word. So are source code and documents outside any problem's folder.

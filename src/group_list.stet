@@ -26,8 +26,8 @@ pub fn Heading.key(self) -> Text { names.fold(@name) }
 // A line of the examples has no heading.
 type Line { number: Int, heading: Heading?, members: List<Text> }
 
-// The result refers to each test by its position in `test_names`.
-pub fn parse(contents: [u8], test_names: [Text]) -> GroupList {
+// The result refers to each test by its position in the catalog.
+pub fn parse(contents: [u8], catalog: Catalog) -> GroupList {
   text = contents.utf8() else fail Refusal.of("it has to be saved as UTF-8")
   lines = parse_lines(text.trim_prefix("\u{feff}").replace("\r\n", "\n").replace("\r", "\n"))
 
@@ -42,7 +42,6 @@ pub fn parse(contents: [u8], test_names: [Text]) -> GroupList {
     list.headings.push(heading)
   }
 
-  catalog = Catalog(test_names)
   for line in lines {
     var group = Group {}
     for member in line.members {
@@ -115,7 +114,7 @@ pub fn render(list: GroupList, count: Size) -> Text {
   }
 
   // The site goes by this text, so a slip in it would undo all that's proved about the list.
-  read_back = parse(text.bytes, test_names.map(names.canonical)) catch _ {
+  read_back = parse(text.bytes, Catalog(test_names.map(names.canonical))) catch _ {
     panic("the new group list can't be read")
   }
 

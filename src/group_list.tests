@@ -1,4 +1,4 @@
-fn parsed(contents: [u8]) -> GroupList { parse(contents, ["1", "2", "3", "big-1"]) }
+fn parsed(contents: [u8]) -> GroupList { parse(contents, Catalog(["1", "2", "3", "big-1"])) }
 
 const sample = """
   # Kim's tests
@@ -74,6 +74,6 @@ test "any choice of tests can be written" (examples: List<u8>, members: List<u8>
 }
 
 test "any name that an author may give a group can be written" (name: Text) {
-  list = parse("group {name} 1: @{name}", []) catch _ { return }
-  expect parse(render(list, 0), []) == list
+  list = parse("group {name} 1: @{name}", Catalog([])) catch _ { return }
+  expect parse(render(list, 0), Catalog([])) == list
 }

@@ -1,9 +1,10 @@
 import ./fingerprint
+import ./selectors { Catalog }
 
 // The tests are named 1, 2 and so on, and each is written as INPUT=ANSWER.
 fn author(folder: Str, cases: Str, groups_text: Str) -> Contribution {
   words = cases.words().list()
-  list = group_list.parse(groups_text, List.filled_by(words.size, at => "{at + 1}"))
+  list = group_list.parse(groups_text, Catalog(List.filled_by(words.size, at => "{at + 1}")))
   tests = List.filled_by(words.size, at => {
     (input, answer) = words[at].cut('=')
     SourceTest {

@@ -37,7 +37,7 @@ pub fn classify(path: Str) -> Kind {
   folded = fold(path)
   var folders = folded.split('/').list()
   file = folders.pop() else panic("a split has at least one part")
-  plain = file.strip_suffix(".txt") else file.trim_suffix(".dat")
+  plain = without_plain_extension(file)
   if accessory_names.has(plain) { return :accessory }
 
   (stem, last_part) = plain.cut_last('.')
@@ -57,6 +57,10 @@ pub fn classify(path: Str) -> Kind {
     + words.filter_map(word => role_of_word(word))
   role = agreed_role(roles, words) else return :unknown
   :test_file(role, name_of(other_folders, words.filter(word => role_of_word(word) is none)))
+}
+
+fn without_plain_extension(file: Str) -> Str {
+  file.strip_suffix(".txt") else file.trim_suffix(".dat")
 }
 
 // A file that's only numbered, as Polygon's 01 is beside 01.a, is an input.
@@ -79,6 +83,25 @@ fn without_role_prefix(take words: List<Text>) -> List<Text> {
 
 // Spells a test's name as `classify` does, so that Big_01, big.1 and big1 are all big-1.
 pub fn canonical(written: Str) -> Text { join_parts(fold(written).split('/').map(words_of)) }
+
+// The canonical ways to write a file's path: with or without a folder such as in/, and with or
+// without .txt or .dat.
+pub fn file_spellings(path: Str) -> List<Text> {
+  folded = fold(path)
+  var parts = folded.split('/').list()
+  file = parts.pop() else panic("a split has at least one part")
+  parts.retain(folder => role_of_word(folder) is none)
+  parts.push(file)
+  short = parts.join("/")
+
+  var written = List<Str>()
+  for whole in [folded[..], short[..]] {
+    written.push_unique(whole)
+    written.push_unique(without_plain_extension(whole))
+  }
+
+  written.map(canonical)
+}
 
 // A lone input.txt has nothing else in its path, so its test is called "test".
 fn name_of(folders: [Str], words: [Text]) -> Text {

@@ -1,15 +1,33 @@
 // Finds the tests that one word of a group list stands for.
 import unicode
 import ./names
+import ./pairing { Pair }
 import ./refusal { Refusal }
 
-// One folder's tests: the position of each, by its canonical name.
-pub type Catalog { positions: Map<Text, Size> }
+// One folder's tests. `positions` has each by its canonical name, and `meanings` has the tests that
+// a canonical word may mean, by their own names or their files'.
+pub type Catalog { positions: Map<Text, Size>, meanings: Map<Text, List<Size>> }
 
+// For tests that only go by their own names.
 pub fn Catalog.new(test_names: [Text]) -> Catalog {
-  var positions = Map<Text, Size>()
-  for at, name in test_names { positions[name] = at }
-  Catalog { positions }
+  var catalog = Catalog { positions: Map(), meanings: Map() }
+  for at, name in test_names {
+    catalog.positions[name] = at
+    catalog.meanings[name] = [at]
+  }
+
+  catalog
+}
+
+pub fn Catalog.of_pairs(pairs: [Pair]) -> Catalog {
+  var catalog = Catalog.new(pairs.map(pair => pair.name))
+  for at, pair in pairs {
+    for spelling in names.file_spellings(pair.input) + names.file_spellings(pair.answer) {
+      catalog.meanings.get_or_insert(spelling, []).push_unique(at)
+    }
+  }
+
+  catalog
 }
 
 // A word that finds nothing is refused, since a slip would otherwise shrink a group unnoticed.
@@ -20,11 +38,13 @@ pub fn Catalog.select(self, word: Str) -> List<Size> {
   [@named(word)]
 }
 
-// A test goes by its own name, or by that of one of its files.
+// A test goes by its own name, or by that of one of its files. If all.in is one test's file and
+// all_in is another test, neither is chosen, since a wrong guess could publish a hidden one.
 fn Catalog.named(self, word: Str) -> Size {
-  if @positions.get(names.canonical(word)) is some(at) { return at }
-  if names.classify(word) is :test_file(_, name) and @positions.get(name) is some(at) { return at }
-  fail Refusal.of("there's no test {word}")
+  found = @meanings.get(names.canonical(word)) else fail Refusal.of("there's no test {word}")
+  if found[..] is [at] { return at }
+  choices = @positions.filter_map((name, at) => if found.has(at) { Text(name) } else { none })
+  fail Refusal.of("{word} could mean the test {choices.join(" or ")}, so use another of its names")
 }
 
 // Canonical names have no leading zeros, so 0* couldn't mean what it does in a shell. That's why

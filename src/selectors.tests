@@ -1,6 +1,14 @@
 fn select(word: Str) -> List<Size> {
   test_names: List<Text> = ["1", "2", "10", "big", "big-1", "big-2", "bigger-1", "big/1", "예제/1"]
-  Catalog.new(test_names).select(word)
+  var pairs = test_names.map(name => Pair { name, input: "{name}.in", answer: "{name}.out" })
+  pairs[1] = Pair { name: "2", input: "input2.txt", answer: "output2.txt" }
+  Catalog.of_pairs(pairs).select(word)
+}
+
+// Returns the input files of the tests that the word stands for.
+fn select_among(paths: Str, word: Str) -> List<Text> {
+  pairs = pairing.pair_files(paths.words().map(path => Text(path))).pairs
+  Catalog.of_pairs(pairs).select(word).map(at => pairs[at].input)
 }
 
 test select {
@@ -26,4 +34,28 @@ test "a word that finds nothing, or has a gap, is refused" {
 
 test "only a lone * means every test" {
   expect select(each("_*", "/*", "./*", ".*", "**")) fails Refusal { .. }
+}
+
+test "a test goes by either of its files, however that's spelled" {
+  word = each("input/input01.txt", "input01.txt", "OUTPUT_1.txt", "output1", "input1..1")
+  expect select_among("input/input01.txt output/output01.txt 2.in 2.out", word)
+    == ["input/input01.txt"]
+  expect select_among("in/max.txt out/max.txt", each("max.txt", "out/max.txt")) == ["in/max.txt"]
+}
+
+test "a name that only looks like a test's file doesn't choose that test" {
+  word = each("big_input", "big.ans", "out/big.txt", "input", "1.txt")
+  expect select_among("big.in big.out test.in test.out 1.in 1.out", word) fails Refusal.of(
+    "there's no test {word}"
+  )
+}
+
+test "a word that could mean two tests chooses neither" {
+  paths = "all.in all.out all_in.in all_in.out"
+  word = each("all.in", "all_in")
+  expect select_among(paths, word) fails Refusal.of(
+    "{word} could mean the test all or all-in, so use another of its names"
+  )
+  expect select_among(paths, "all") == ["all.in"]
+  expect select_among(paths, "all_in.in") == ["all_in.in"]
 }

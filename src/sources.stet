@@ -9,6 +9,7 @@ import ./names
 import ./numbering { OldTest }
 import ./pairing { Pair }
 import ./refusal { Refusal }
+import ./selectors { Catalog }
 
 // One author's folder, which has a folder for each problem. `name` is as the operator wrote it.
 pub type Source { name: Text, folder: io.Folder }
@@ -90,10 +91,7 @@ fn Source.read_contribution(self, place: Place) -> Contribution {
   }
 
   list = if list_name is some(name) {
-    group_list.parse(
-      folder.read(name),
-      paired.pairs.map(pair => pair.name),
-    ) catch Refusal(refusal) {
+    group_list.parse(folder.read(name), Catalog.of_pairs(paired.pairs)) catch Refusal(refusal) {
       fail refusal.about("{shown}/{name}")
     }
   } else {
