@@ -56,6 +56,11 @@ fn Catalog.starting_with(self, prefix: Str) -> List<Size> {
     else => fail Refusal.of("the * in {prefix}* has to follow /, _, - or .")
   }
 
+  // Otherwise sample/_* would lose its slash, and match sample_1.
+  if separator == "-" and names.canonical(prefix.split('/').last() else "").is_empty() {
+    fail Refusal.of("the * in {prefix}* has to follow a word or a folder")
+  }
+
   start = names.canonical(prefix) + separator
   found = @positions.filter_map((name, at) => if name.starts_with(start) { at } else { none })
   if found.is_empty() { fail Refusal.of("no test matches {prefix}*") }

@@ -36,6 +36,11 @@ test "only a lone * means every test" {
   expect select(each("_*", "/*", "./*", ".*", "**")) fails Refusal { .. }
 }
 
+test "a * in a folder never matches a test outside it" {
+  word = each("big/_*", "big/.*", "big/-_*")
+  expect select(word) fails Refusal.of("the * in {word} has to follow a word or a folder")
+}
+
 test "a test goes by either of its files, however that's spelled" {
   word = each("input/input01.txt", "input01.txt", "OUTPUT_1.txt", "output1", "input1..1")
   expect select_among("input/input01.txt output/output01.txt 2.in 2.out", word)
