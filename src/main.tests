@@ -308,6 +308,38 @@ test "an edit during the merge never parts an input from its answer" with scenar
   })
 }
 
+test "an edit during the merge never publishes a hidden input" with scenarios {
+  set_time_limit(120s)
+  with_authors(() => {
+    operation = each(1..=last_pause)
+    (result, edit_made) = sim.pause_at_file_operation(
+      operation,
+      1m,
+      () => run_command("-o out kim"),
+      _ => {
+        // The example and the hidden test trade names.
+        write_file("kim/sum/1.in", "5 5\n")
+        write_file("kim/sum/1.out", "10\n")
+        write_file("kim/sum/2.in", "1 2\n")
+        write_file("kim/sum/2.out", "3\n")
+        write_file("kim/sum/groups.txt", "examples: 2\n")
+      },
+    )
+    if operation == last_pause { expect edit_made is none }
+
+    if result.exit_code == 0 {
+      example = (read_file("out/sum/groups.txt") else "").lines()[0].trim_prefix("examples: ")
+      expect read_file("out/sum/{example}.in") == "1 2\n"
+    } else {
+      // 2.out gets shorter, and a read that meets its end too soon reports that as busy.
+      expect result.exit_code == 1
+      expect result.stderr.ends_with("changed during the merge\n")
+        or result.stderr == "sum: stopped\n  kim/sum/2.out: it's busy\n"
+      expect names_in("out").is_empty()
+    }
+  })
+}
+
 // The rest compares whole merges with a plain model of the spec. There are few inputs and groups,
 // so that the authors often overlap.
 type Input = Int where 0 <= it < 5

@@ -90,8 +90,9 @@ fn Source.read_contribution(self, place: Place) -> Contribution {
     fail refusal.about(shown)
   }
 
+  list_bytes: List<u8> = if list_name is some(name) { folder.read(name) } else { [] }
   list = if list_name is some(name) {
-    group_list.parse(folder.read(name), Catalog.of_pairs(paired.pairs)) catch Refusal(refusal) {
+    group_list.parse(list_bytes, Catalog.of_pairs(paired.pairs)) catch Refusal(refusal) {
       fail refusal.about("{shown}/{name}")
     }
   } else {
@@ -101,6 +102,11 @@ fn Source.read_contribution(self, place: Place) -> Contribution {
   fingerprints = cores.map(paired.pairs, pair => {
     (fingerprint_of(folder, pair.input), fingerprint_of(folder, pair.answer))
   })
+
+  // The list names the tests, so an old list with newer files could make a hidden input an example.
+  if list_name is some(name) and folder.read(name) != list_bytes {
+    fail Refusal.of("{shown}/{name} changed during the merge")
+  }
 
   tests = List.filled_by(paired.pairs.size, at => {
     (input, answer) = fingerprints[at]
