@@ -8,6 +8,7 @@ import server/scenarios {
   CommandResult, check_all_or_nothing, check_concurrent, main_host, read_file, remove_file,
   run_command, write_file,
 }
+import ./model
 
 // Lee repeats Kim's second test with Windows line endings, and names files in another way.
 fn with_authors(scene: fn()) {
@@ -340,136 +341,10 @@ test "an edit during the merge never publishes a hidden input" with scenarios {
   })
 }
 
-// The rest compares whole merges with a plain model of the spec. There are few inputs and groups,
-// so that the authors often overlap.
-type Input = Int where 0 <= it < 5
-type GroupName = small | medium | large
-
-table Ending | text: Str {
-  lf         | "\n"
-  crlf       | "\r\n"
-  cr         | "\r"
-}
-
-data ModelTest { input: Input, ending: Ending, is_public: Bool, groups: Few<GroupName> }
-data ModelAuthor { tests: Few<ModelTest>, inclusions: Few<(GroupName, GroupName)> }
-type Few<T> = List<T> where it.size <= 4
-
-// A group list in plain terms: pairs of a group and an input, and of a group and one it includes.
-data ModelGroups { members: List<(Text, Int)> = [], inclusions: List<(Text, Text)> = [] }
-
-fn ModelGroups.covered(self) -> Set<(Text, Int)> {
-  var covered = Set.of(@members)
-  for _ in GroupName.all {
-    for (outer, inner) in @inclusions {
-      for (group, input) in covered.keys() {
-        if group == inner { covered.add((outer, input)) }
-      }
-    }
-  }
-
-  covered
-}
-
-fn ModelAuthor.groups(self) -> ModelGroups {
-  ModelGroups {
-    members: @tests.flat_map(case => case.groups.map(group => (Text(group.name), Int(case.input)))),
-    inclusions: @inclusions.map(((outer, inner)) => (Text(outer.name), Text(inner.name))),
-  }
-}
-
-fn ModelAuthor.write(self, folder: Str) {
-  var list = ""
-  for at, case in @tests {
-    end = case.ending.text
-    write_file("{folder}/{at}.in", "input{end}{case.input}{end}")
-    write_file("{folder}/{at}.out", "answer{end}{case.input}")
-    if case.is_public { list.add("examples: {at}\n") }
-  }
-
-  for group in GroupName.all {
-    list.add("group {group.name}:")
-    for at, case in @tests {
-      if case.groups.has(group) { list.add(" {at}") }
-    }
-
-    for (outer, inner) in @inclusions {
-      if outer == group { list.add(" @{inner.name}") }
-    }
-
-    list.add("\n")
-  }
-
-  write_file("{folder}/groups.txt", list)
-}
-
-// Returns which input a merged file is for. `label` is the first line that it should have.
-fn input_in(path: Str, label: Str) -> Int {
-  text = read_file(path) else panic("{path} is missing")
-  [first, number] = text.words().list() else panic("{path} is damaged")
-  expect first == label
-  number.to_int() else panic("{path} is damaged")
-}
-
-// Reads the merged list without the program's parser. The examples are returned as a group.
-fn read_merged_groups(inputs: [Int]) -> ModelGroups {
-  var groups = ModelGroups {}
-  for line in (read_file("out/p/groups.txt") else panic("the list is missing")).lines() {
-    (group, members) = line.trim_prefix("group ").cut(':')
-    for word in (members else panic("a line has no colon")).words() {
-      if word.strip_prefix("@") is some(inner) {
-        groups.inclusions.push((Text(group), Text(inner)))
-        continue
-      }
-
-      ends = word.split_text("..").map(end => end.to_int() else panic("not a number"))
-      for number in ends[0]..=ends[ends.size - 1] {
-        groups.members.push((Text(group), inputs[number - 1]))
-      }
-    }
-  }
-
-  groups
-}
-
-test "a merge agrees with a plain model" (kim: ModelAuthor, lee: ModelAuthor, park: ModelAuthor)
-    with scenarios {
+test "a merge agrees with a plain model" (problem: model.Problem) with scenarios {
   set_time_limit(120s)
-  authors = [("kim", kim), ("lee", lee), ("park", park)]
-  all_tests = kim.tests + lee.tests + park.tests
-  var inputs = List<Int>(), covered = Set<(Text, Int)>()
-  for case in all_tests { inputs.push_unique(case.input) }
-  for (_, author) in authors { covered.add_all(author.groups().covered()) }
-  for input in inputs {
-    if all_tests.all(case => case.input != input or case.is_public) {
-      covered.add(("examples", input))
-    }
-  }
-
-  var table_text = "old_input,old_answer,new_test,visibility\n"
-  for (name, author) in authors {
-    for at, case in author.tests {
-      number = (inputs.find(case.input) else panic("every input is listed")) + 1
-      visibility = if covered.has(("examples", case.input)) { "public" } else { "hidden" }
-      table_text.add("{name}/p/{at}.in,{name}/p/{at}.out,0{number},{visibility}\n")
-    }
-  }
-
   scenarios.run(main, autostart: false, () => {
-    for (name, author) in authors { author.write("{name}/p") }
-    result = run_command("-o out kim lee park")
-    if inputs.is_empty() {
-      expect result == CommandResult { exit_code: 1, stderr: "p: stopped\n  there are no tests\n" }
-      return
-    }
-
-    expect result.exit_code == 0 and names_in("out/p").size == 2 * inputs.size + 2
-    for at, input in inputs {
-      expect input_in("out/p/0{at + 1}.in", "input") == input
-      expect input_in("out/p/0{at + 1}.out", "answer") == input
-    }
-
-    expect read_merged_groups(inputs).covered() == covered
-    expect read_file("out/p/renumbering.csv") == table_text
+    problem.write("p")
+    problem.expect_outcome("p", run_command("-o out kim lee park"))
   })
 }

@@ -1,0 +1,218 @@
+// A plain model of the spec, which main.tests compares whole merges with. It uses none of the
+// program's code. There are few inputs and groups, so that the authors often overlap.
+import io
+import server/scenarios { CommandResult, main_host, read_file, write_file }
+
+type Input = Int where 0 <= it < 5
+type GroupName = small | medium | large
+type Few<T> = List<T> where it.size <= 4
+
+table Ending | text: Str {
+  lf         | "\n"
+  crlf       | "\r\n"
+  cr         | "\r"
+}
+
+// What comes before a test's number. These are in the order in which their tests are numbered.
+table Series | folder: Str  | word: Str {
+  plain      | ""           | ""
+  big        | ""           | "big_"
+  bigger     | "bigger/"    | ""
+  nested     | "예제/more/" | "big."
+}
+
+// What's around a test's word and number in the paths of its files.
+table Habit | digits: Int | before_input: Str | after_input: Str | before_answer: Str
+    | after_answer: Str {
+  extension  | 1 | ""       | ".in"        | ""        | ".out"
+  capitals   | 3 | ""       | ".INP"       | ""        | ".Ans.txt"
+  prefix     | 1 | "input_" | ".txt"       | "output_" | ".txt"
+  korean     | 1 | "입력_"  | ".txt"       | "정답_"   | ".txt"
+  folders    | 2 | "in/"    | ".txt"       | "out/"    | ".txt"
+  polygon    | 2 | ""       | ""           | ""        | ".a"
+  own_folder | 1 | ""       | "/input.txt" | ""        | "/output.txt"
+}
+
+// How an author names tests in groups.txt. Where a pattern doesn't fit, the test's name is used.
+type Style = names | input_files | answer_files | ranges | patterns
+
+data Case {
+  input: Input,
+  ending: Ending,
+  series: Series,
+  habit: Habit,
+  is_public: Bool,
+  groups: Few<GroupName>,
+}
+
+data Author { cases: Few<Case>, inclusions: Few<(GroupName, GroupName)>, style: Style }
+
+pub type Problem { kim: Author, lee: Author, park: Author }
+
+// A case as it's written. The paths are below the author's folder for the problem.
+data Written { case: Case, number: Int, input_path: Text, answer_path: Text }
+
+fn Case.input_text(self) -> Text { "input{@ending.text}{@input}{@ending.text}" }
+fn Case.answer_text(self) -> Text { "answer{@ending.text}{@input}" }
+
+// Each series starts at 9, so that its order as text isn't its order as numbers.
+fn Author.written(self) -> List<Written> {
+  var all = List<Written>()
+  for series in Series.all {
+    for at, case in @cases.filter(case => case.series == series) {
+      habit = case.habit
+      stem = "{series.word}{(9 + at).zero_pad(habit.digits)}"
+      all.push(Written {
+        case,
+        number: 9 + at,
+        input_path: "{series.folder}{habit.before_input}{stem}{habit.after_input}",
+        answer_path: "{series.folder}{habit.before_answer}{stem}{habit.after_answer}",
+      })
+    }
+  }
+
+  all
+}
+
+// Writes the words of groups.txt that stand for just the chosen cases.
+fn Author.words_for(self, is_chosen: fn(Case) -> Bool) -> Text {
+  if @style is :patterns and @cases.all(is_chosen) { return " *" }
+
+  var text = ""
+  for written in @written().filter(written => is_chosen(written.case)) {
+    series = written.case.series
+    start = "{series.folder}{series.word}"
+    peers = @cases.filter(case => case.series == series)
+    later = peers[written.number - 8..]
+    last = written.number + (later.find_where(case => not is_chosen(case)) else later.size)
+    text.add(match @style {
+      :input_files => " {written.input_path}"
+      :answer_files => " {written.answer_path}"
+      :ranges if written.number > 9 and is_chosen(peers[written.number - 10]) => ""
+      :ranges => " {start}{written.number}..{last}"
+      :patterns if start != "" and peers.all(is_chosen) => " {start}*"
+      :names | :patterns => " {start}{written.number}"
+    })
+  }
+
+  text
+}
+
+fn Author.write(self, folder: Str) {
+  for written in @written() {
+    write_file("{folder}/{written.input_path}", written.case.input_text())
+    write_file("{folder}/{written.answer_path}", written.case.answer_text())
+  }
+
+  var list = "examples:{@words_for(case => case.is_public)}\n"
+  for group in GroupName.all {
+    list.add("group {group.name}:{@words_for(case => case.groups.has(group))}")
+    for (outer, inner) in @inclusions {
+      if outer == group { list.add(" @{inner.name}") }
+    }
+
+    list.add("\n")
+  }
+
+  write_file("{folder}/groups.txt", list)
+}
+
+// A group list in plain terms: pairs of a group and an input, and of a group and one it includes.
+data Groups { members: List<(Text, Int)> = [], inclusions: List<(Text, Text)> = [] }
+
+fn Groups.covered(self) -> Set<(Text, Int)> {
+  var covered = Set.of(@members)
+  for _ in GroupName.all {
+    for (outer, inner) in @inclusions {
+      for (group, input) in covered.keys() {
+        if group == inner { covered.add((outer, input)) }
+      }
+    }
+  }
+
+  covered
+}
+
+fn Author.groups(self) -> Groups {
+  Groups {
+    members: @cases.flat_map(case => case.groups.map(group => (Text(group.name), Int(case.input)))),
+    inclusions: @inclusions.map(((outer, inner)) => (Text(outer.name), Text(inner.name))),
+  }
+}
+
+// Reads a merged list without the program's parser. The examples are returned as a group.
+fn read_merged_groups(list: Str, inputs: [Int]) -> Groups {
+  var groups = Groups {}
+  for line in list.lines() {
+    (group, members) = line.trim_prefix("group ").cut(':')
+    for word in (members else panic("a line has no colon")).words() {
+      if word.strip_prefix("@") is some(inner) {
+        groups.inclusions.push((Text(group), Text(inner)))
+        continue
+      }
+
+      ends = word.split_text("..").map(end => end.to_int() else panic("not a number"))
+      for number in ends[0]..=ends[ends.size - 1] {
+        groups.members.push((Text(group), inputs[number - 1]))
+      }
+    }
+  }
+
+  groups
+}
+
+fn Problem.authors(self) -> List<(Text, Author)> { [("kim", @kim), ("lee", @lee), ("park", @park)] }
+
+// In the order in which they're numbered.
+fn Problem.cases(self) -> List<Case> {
+  @authors().flat_map(((_, author)) => author.written().map(written => written.case))
+}
+
+fn Problem.is_example(self, input: Int) -> Bool {
+  @cases().all(case => case.input != input or case.is_public)
+}
+
+pub fn Problem.write(self, name: Str) {
+  for (source, author) in @authors() { author.write("{source}/{name}") }
+}
+
+// For a run that merged the sources kim, lee and park into out.
+pub fn Problem.expect_outcome(self, name: Str, result: CommandResult) {
+  if @cases().is_empty() {
+    expect result
+      == CommandResult { exit_code: 1, stderr: "{name}: stopped\n  there are no tests\n" }
+    return
+  }
+
+  expect result.exit_code == 0
+  @expect_saved(name)
+}
+
+fn Problem.expect_saved(self, name: Str) {
+  var inputs = List<Int>(), covered = Set<(Text, Int)>()
+  for case in @cases() {
+    if inputs.has(case.input) { continue }
+    inputs.push(case.input)
+    expect read_file("out/{name}/0{inputs.size}.in") == case.input_text()
+    expect read_file("out/{name}/0{inputs.size}.out") == case.answer_text()
+    if @is_example(case.input) { covered.add(("examples", case.input)) }
+  }
+
+  expect main_host().run_function(() => io.list_names("out/{name}")).size == 2 * inputs.size + 2
+
+  for (_, author) in @authors() { covered.add_all(author.groups().covered()) }
+  list = read_file("out/{name}/groups.txt") else panic("the list is missing")
+  expect read_merged_groups(list, inputs).covered() == covered
+
+  var rows = "old_input,old_answer,new_test,visibility\n"
+  for (source, author) in @authors() {
+    for written in author.written() {
+      number = (inputs.find(written.case.input) else panic("every input is listed")) + 1
+      visibility = if @is_example(written.case.input) { "public" } else { "hidden" }
+      paths = "{source}/{name}/{written.input_path},{source}/{name}/{written.answer_path}"
+      rows.add("{paths},0{number},{visibility}\n")
+    }
+  }
+
+  expect read_file("out/{name}/renumbering.csv") == rows
+}
