@@ -341,10 +341,29 @@ test "an edit during the merge never publishes a hidden input" with scenarios {
   })
 }
 
-test "a merge agrees with a plain model" (problem: model.Problem) with scenarios {
+test "a merge agrees with a plain model" (first: model.Problem, second: model.Problem)
+    with scenarios {
   set_time_limit(120s)
+  problems = [("p", first), ("q", second)]
   scenarios.run(main, autostart: false, () => {
-    problem.write("p")
-    problem.expect_outcome("p", run_command("-o out kim lee park"))
+    for (name, problem) in problems { problem.write(name) }
+    sources_before = files_outside_output()
+    result = run_command("-o out kim lee park")
+
+    var merged = List<Text>()
+    for (name, problem) in problems {
+      if problem.expect_outcome(name, result) { merged.push(name) }
+    }
+
+    expect names_in("out") == merged
+    expect result.exit_code == if merged.size == problems.size { 0 } else { 1 }
+    expect result.stderr.is_empty() == (result.exit_code == 0)
+    expect files_outside_output() == sources_before
   })
+}
+
+fn files_outside_output() -> Map<Text, List<u8>> {
+  var files = main_host().edit_disk(disk => copy disk.files)
+  files.retain((path, _) => not path.starts_with("out/"))
+  files
 }

@@ -4,8 +4,13 @@ import io
 import server/scenarios { CommandResult, main_host, read_file, write_file }
 
 type Input = Int where 0 <= it < 5
-type GroupName = small | medium | large
 type Few<T> = List<T> where it.size <= 4
+
+table GroupName | points: Int {
+  small         | 0
+  medium        | 30
+  large         | 70
+}
 
 table Ending | text: Str {
   lf         | "\n"
@@ -36,8 +41,13 @@ table Habit | digits: Int | before_input: Str | after_input: Str | before_answer
 // How an author names tests in groups.txt. Where a pattern doesn't fit, the test's name is used.
 type Style = names | input_files | answer_files | ranges | patterns
 
+// Most draws agree with the other authors, so that most problems are merged.
+type Draw = Int where 0 <= it < 16
+fn is_slip(draw: Draw) -> Bool { draw == 11 }
+
 data Case {
   input: Input,
+  answer: Draw,
   ending: Ending,
   series: Series,
   habit: Habit,
@@ -45,7 +55,16 @@ data Case {
   groups: Few<GroupName>,
 }
 
-data Author { cases: Few<Case>, inclusions: Few<(GroupName, GroupName)>, style: Style }
+data Author {
+  cases: Few<Case>,
+  inclusions: Few<(GroupName, GroupName)>,
+  scored: Few<GroupName>,
+  points: Draw,
+  style: Style,
+  uses_capitals: Bool,
+  starts_with_large: Bool,
+  writes_empty_lines: Bool,
+}
 
 pub type Problem { kim: Author, lee: Author, park: Author }
 
@@ -53,7 +72,10 @@ pub type Problem { kim: Author, lee: Author, park: Author }
 data Written { case: Case, number: Int, input_path: Text, answer_path: Text }
 
 fn Case.input_text(self) -> Text { "input{@ending.text}{@input}{@ending.text}" }
-fn Case.answer_text(self) -> Text { "answer{@ending.text}{@input}" }
+
+fn Case.answer_text(self) -> Text {
+  "answer{@ending.text}{@input}{if is_slip(@answer) { " " } else { "" }}"
+}
 
 // Each series starts at 9, so that its order as text isn't its order as numbers.
 fn Author.written(self) -> List<Written> {
@@ -98,15 +120,44 @@ fn Author.words_for(self, is_chosen: fn(Case) -> Bool) -> Text {
   text
 }
 
+// The groups that the author's list defines, in its order.
+fn Author.defined(self) -> List<GroupName> {
+  used = GroupName.all.filter(group => {
+    @writes_empty_lines
+      or @scored.has(group)
+      or @cases.any(case => case.groups.has(group))
+      or @inclusions.any(((outer, inner)) => outer == group or inner == group)
+  })
+
+  if @starts_with_large { used.reversed() } else { used }
+}
+
+fn Author.spelling(self, group: GroupName) -> Text {
+  if @uses_capitals { group.name.upper_ascii() } else { group.name }
+}
+
+fn Author.points_for(self, group: GroupName) -> Int? {
+  if not @scored.has(group) { return none }
+  if is_slip(@points) { group.points + 1 } else { group.points }
+}
+
+fn heading(name: Str, points: Int?) -> Text { "group {name}{points.map(n => " {n}") else ""}" }
+
 fn Author.write(self, folder: Str) {
+  write_file("{folder}/.keep", "")
   for written in @written() {
     write_file("{folder}/{written.input_path}", written.case.input_text())
     write_file("{folder}/{written.answer_path}", written.case.answer_text())
   }
 
-  var list = "examples:{@words_for(case => case.is_public)}\n"
-  for group in GroupName.all {
-    list.add("group {group.name}:{@words_for(case => case.groups.has(group))}")
+  var list = ""
+  if @writes_empty_lines or @cases.any(case => case.is_public) {
+    list.add("examples:{@words_for(case => case.is_public)}\n")
+  }
+
+  for group in @defined() {
+    list.add(heading(@spelling(group), @points_for(group)))
+    list.add(":{@words_for(case => case.groups.has(group))}")
     for (outer, inner) in @inclusions {
       if outer == group { list.add(" @{inner.name}") }
     }
@@ -114,7 +165,7 @@ fn Author.write(self, folder: Str) {
     list.add("\n")
   }
 
-  write_file("{folder}/groups.txt", list)
+  if not list.is_empty() { write_file("{folder}/groups.txt", list) }
 }
 
 // A group list in plain terms: pairs of a group and an input, and of a group and one it includes.
@@ -143,8 +194,9 @@ fn Author.groups(self) -> Groups {
 // Reads a merged list without the program's parser. The examples are returned as a group.
 fn read_merged_groups(list: Str, inputs: [Int]) -> Groups {
   var groups = Groups {}
-  for line in list.lines() {
-    (group, members) = line.trim_prefix("group ").cut(':')
+  for line in list.lower_ascii().lines() {
+    (head, members) = line.trim_prefix("group ").cut(':')
+    (group, _) = head.cut(' ')
     for word in (members else panic("a line has no colon")).words() {
       if word.strip_prefix("@") is some(inner) {
         groups.inclusions.push((Text(group), Text(inner)))
@@ -172,20 +224,44 @@ fn Problem.is_example(self, input: Int) -> Bool {
   @cases().all(case => case.input != input or case.is_public)
 }
 
+fn Problem.points_for(self, group: GroupName) -> List<Int> {
+  @authors().filter_map(((_, author)) => author.points_for(group))
+}
+
+fn Problem.first_spelling(self, group: GroupName) -> Text {
+  for (_, author) in @authors() {
+    if author.defined().has(group) { return author.spelling(group) }
+  }
+
+  panic("nobody has the group")
+}
+
 pub fn Problem.write(self, name: Str) {
   for (source, author) in @authors() { author.write("{source}/{name}") }
 }
 
-// For a run that merged the sources kim, lee and park into out.
-pub fn Problem.expect_outcome(self, name: Str, result: CommandResult) {
-  if @cases().is_empty() {
-    expect result
-      == CommandResult { exit_code: 1, stderr: "{name}: stopped\n  there are no tests\n" }
-    return
+// What the report has to say, if the problem is stopped.
+fn Problem.reasons_to_stop(self) -> List<Text> {
+  if @cases().is_empty() { return ["there are no tests"] }
+  if @cases()
+      .any(a => @cases().any(b => a.input == b.input and is_slip(a.answer) != is_slip(b.answer))) {
+    return ["has different answers"]
   }
 
-  expect result.exit_code == 0
-  @expect_saved(name)
+  GroupName.all.filter(group => Set.of(@points_for(group)).size > 1).map(group => {
+    "the group {@first_spelling(group)} is worth {@points_for(group)[0]} in"
+  })
+}
+
+// For a run that merged the sources kim, lee and park into out. Returns whether it's merged.
+pub fn Problem.expect_outcome(self, name: Str, result: CommandResult) -> Bool {
+  reasons = @reasons_to_stop()
+  is_merged = reasons.is_empty()
+  expect result.stderr.lines().has("{name}: stopped") != is_merged
+  expect result.stdout.lines().any(line => line.starts_with("{name}: merged")) == is_merged
+  expect reasons.all(reason => result.stderr.contains(reason))
+  if is_merged { @expect_saved(name) }
+  is_merged
 }
 
 fn Problem.expect_saved(self, name: Str) {
@@ -203,6 +279,15 @@ fn Problem.expect_saved(self, name: Str) {
   for (_, author) in @authors() { covered.add_all(author.groups().covered()) }
   list = read_file("out/{name}/groups.txt") else panic("the list is missing")
   expect read_merged_groups(list, inputs).covered() == covered
+
+  var headings: List<Text> = ["examples"]
+  for group in @authors().flat_map(((_, author)) => author.defined()) {
+    headings.push_unique(
+      heading(@first_spelling(group), @points_for(group).get(0).map(n => Int(n)))
+    )
+  }
+
+  expect list.lines().map(line => Text(line.cut(':').0)) == headings
 
   var rows = "old_input,old_answer,new_test,visibility\n"
   for (source, author) in @authors() {
