@@ -24,9 +24,56 @@ pub data Contribution {
     }
 
 // `olds` has the tests of every contribution, in order. `notes` is what the operator should know.
-pub data Merged { olds: List<SourceTest>, numbering: Numbering, list: GroupList, notes: List<Text> }
+pub type Merged {
+  pub readonly olds: List<SourceTest>,
+  pub readonly numbering: Numbering,
+  pub readonly list: GroupList,
+  pub readonly notes: List<Text>,
+}
+  claim @numbering.new_positions.size == @olds.size
+  claim every position in @numbering.new_positions { position < @numbering.tests.size }
+  claim every new_test in @numbering.tests { new_test.origin < @olds.size }
+  claim every position in @list.examples { position < @numbering.tests.size }
+
+  // Every old test leads to a new one that has both its input and its answer.
+  claim every at, old_test in @olds {
+    kept = @olds[@numbering.tests[@numbering.new_positions[at]].origin]
+    kept.contents.input == old_test.contents.input
+      and kept.contents.answer == old_test.contents.answer
+  }
+
+  // No input is there twice.
+  claim every j, later in @numbering.tests {
+    every earlier in @numbering.tests[..j] {
+      @olds[earlier.origin].contents.input != @olds[later.origin].contents.input
+    }
+  }
+
+  // The examples are just the inputs that no author hid.
+  claim every position, new_test in @numbering.tests {
+    @list.examples.has(position) == every old_test in @olds {
+      old_test.contents.is_public
+        or old_test.contents.input != @olds[new_test.origin].contents.input
+    }
+  }
+
+pub spec fn all_tests(contributions: [Contribution]) -> [SourceTest] {
+  contributions.flat_map(contribution => contribution.tests)
+}
+
+spec fn has_contradiction(tests: [SourceTest]) -> Bool {
+  any a in tests {
+    any b in tests {
+      a.contents.input == b.contents.input and a.contents.answer != b.contents.answer
+    }
+  }
+}
 
 pub fn merge(contributions: [Contribution]) -> Merged {
+  // What Merged claims is about every test of every author.
+  claim if succeeds { result.olds == all_tests(contributions) }
+  claim if has_contradiction(all_tests(contributions)) { fails }
+
   // The list of examples has no input that any author hid.
   claim if succeeds {
     every old_test in result.olds {
