@@ -59,6 +59,12 @@ pub fn covered_tests(groups: [Group], start: Size) -> Set<Size> {
   covered
 }
 
+pub spec fn has_tests_below(groups: [Group], count: Int) -> Bool {
+  every group in groups {
+    every position in group.tests { position < count }
+  }
+}
+
 pub spec fn covers_all_of(groups: [Group], outer: Int, inner: Int) -> Bool {
   every position: Size {
     if covers(groups, inner, position) { covers(groups, outer, position) }

@@ -1,4 +1,5 @@
 // Decides what one problem's merged set holds. It reads and writes nothing.
+import ./appending
 import ./coverage { Group }
 import ./group_list { GroupList, Heading }
 import ./numbering { Numbering, OldTest }
@@ -21,6 +22,9 @@ pub data Contribution {
   where headings.size == groups.size,
     every group in groups {
       every included in group.includes { included < groups.size }
+    },
+    every group in groups {
+      every position in group.tests { position < tests.size }
     }
 
 // `olds` has the tests of every contribution, in order. `notes` is what the operator should know.
@@ -158,12 +162,7 @@ fn pool_groups(
   for contribution in contributions {
     positions = new_positions[first_test..first_test + contribution.tests.size]
     first_test += contribution.tests.size
-    first_group = groups.size
-    groups.append(contribution.groups.map(group => Group {
-      tests: Set.of(group.tests.map(at => positions[at])),
-      includes: group.includes.map(at => Size(first_group + at)),
-    }))
-
+    appending.append_groups(edit groups, contribution.groups, positions)
     targets.append(contribution.headings.map(heading => {
       keys.find(heading.key()) else panic("every heading was pooled")
     }))
