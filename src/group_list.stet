@@ -21,7 +21,18 @@ pub data GroupList {
 }
 
 // Two headings with the same key are about the same group.
-pub fn Heading.key(self) -> Text { names.fold(@name) }
+pub fn Heading.key(self) -> Text {
+  claim result == @name_key()
+
+  names.fold(@name)
+}
+
+// The name in lowercase, with its Hangul composed.
+pub spec fn Heading.name_key(self) -> [u8] {
+  opaque
+
+  unicode.nfc_spec(unicode.lowered(@name))
+}
 
 // A line of the examples has no heading.
 type Line { number: Int, heading: Heading?, members: List<Text> }

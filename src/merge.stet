@@ -1,8 +1,8 @@
 // Decides what one problem's merged set holds. It reads and writes nothing.
-import ./appending
 import ./coverage { Group }
 import ./group_list { GroupList, Heading }
 import ./numbering { Numbering, OldTest }
+import ./pooling
 import ./refusal { Refusal }
 import ./regrouping
 
@@ -76,7 +76,17 @@ spec fn has_contradiction(tests: [SourceTest]) -> Bool {
 pub fn merge(contributions: [Contribution]) -> Merged {
   // What Merged claims is about every test of every author.
   claim if succeeds { result.olds == all_tests(contributions) }
-  claim if has_contradiction(all_tests(contributions)) { fails }
+
+  // It stops for these reasons, and for no other.
+  claim fails
+    == (all_tests(contributions).is_empty()
+      or has_contradiction(all_tests(contributions))
+      or pooling.disagree_on_points(pooling.all_headings(contributions)))
+
+  // There's one group for each name that the authors used, with the points that they gave it.
+  claim if succeeds {
+    pooling.sums_up(result.list.headings, pooling.all_headings(contributions))
+  }
 
   // The list of examples has no input that any author hid.
   claim if succeeds {
@@ -96,8 +106,8 @@ pub fn merge(contributions: [Contribution]) -> Merged {
     fail Refusal { reasons: describe_disputes(olds) }
   }
 
-  headings = pool_headings(contributions)
-  (old_groups, targets) = pool_groups(contributions, numbered.new_positions, headings)
+  headings = pooling.pool_headings(contributions)
+  (old_groups, targets) = pooling.pool_groups(contributions, numbered.new_positions, headings)
   list = GroupList {
     examples: public_positions(numbered),
     headings: headings.values(),
@@ -122,53 +132,6 @@ fn public_positions(numbered: Numbering) -> Set<Size> {
   }
 
   positions
-}
-
-// Returns the merged headings by key. A group has its first spelling, and the points that its
-// authors agree on. An author may leave the points to the others.
-fn pool_headings(contributions: [Contribution]) -> Map<Text, Heading> {
-  var headings = Map<Text, Heading>(), set_by = Map<Text, Text>(), reasons = List<Text>()
-  for contribution in contributions {
-    for heading in contribution.headings {
-      key = heading.key()
-      edit pooled = headings.get_or_insert(key, heading)
-      points = heading.points else continue
-      agreed = pooled.points else points
-      first_folder = set_by.get_or_insert(key, contribution.folder)
-      pooled.points = agreed
-      if points != agreed {
-        reasons.push(
-          "the group {pooled.name} is worth {agreed} in {first_folder}, but {points} in {contribution.folder}"
-        )
-      }
-    }
-  }
-
-  if not reasons.is_empty() { fail Refusal { reasons } }
-  headings
-}
-
-// Puts every author's groups in one list, with the tests' new positions, and says which heading
-// each comes under.
-fn pool_groups(
-  contributions: [Contribution],
-  new_positions: [Size],
-  headings: Map<Text, Heading>,
-) -> (List<Group>, List<Size>) {
-  claim regrouping.fits(result.0, result.1, headings.size)
-
-  keys = headings.keys()
-  var groups = List<Group>(), targets = List<Size>(), first_test = 0
-  for contribution in contributions {
-    positions = new_positions[first_test..first_test + contribution.tests.size]
-    first_test += contribution.tests.size
-    appending.append_groups(edit groups, contribution.groups, positions)
-    targets.append(contribution.headings.map(heading => {
-      keys.find(heading.key()) else panic("every heading was pooled")
-    }))
-  }
-
-  (groups, targets)
 }
 
 fn describe_disputes(olds: [SourceTest]) -> List<Text> {
