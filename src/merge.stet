@@ -88,6 +88,22 @@ pub fn merge(contributions: [Contribution]) -> Merged {
     pooling.sums_up(result.list.headings, pooling.all_headings(contributions))
   }
 
+  // Each group covers just the inputs that its authors' groups of that name covered.
+  claim if succeeds {
+    result.list.groups.size == result.list.headings.size
+      and every at, heading in result.list.headings {
+        every position: Size {
+          coverage.covers(result.list.groups, at, position)
+            == (result.numbering.tests.get(position) is some(new_test)
+              and pooling.was_in_group(
+                contributions,
+                heading.name_key(),
+                result.olds[new_test.origin].contents.input,
+              ))
+        }
+      }
+  }
+
   // The list of examples has no input that any author hid.
   claim if succeeds {
     every old_test in result.olds {
@@ -107,7 +123,12 @@ pub fn merge(contributions: [Contribution]) -> Merged {
   }
 
   headings = pooling.pool_headings(contributions)
-  (old_groups, targets) = pooling.pool_groups(contributions, numbered.new_positions, headings)
+  (old_groups, targets) = pooling.pool_groups(
+    contributions,
+    numbered.new_positions,
+    headings,
+    proof_only(numbered.tests.map(new_test => olds[new_test.origin].contents.input)),
+  )
   list = GroupList {
     examples: public_positions(numbered),
     headings: headings.values(),

@@ -1,8 +1,9 @@
 // Matches the authors' groups by name, and puts them all in one list for `regroup`.
 import ./appending
-import ./coverage { Group }
+import ./coverage { Group, covers }
+import ./fingerprint { Fingerprint }
 import ./group_list { Heading }
-import ./merge { Contribution }
+import ./merge { Contribution, SourceTest }
 import ./refusal { Refusal }
 import ./regrouping
 
@@ -32,6 +33,19 @@ pub spec fn sums_up(pooled: [Heading], given: [Heading]) -> Bool {
         kept.name_key() == heading.name_key() and kept.points == heading.points
       }
     }
+}
+
+// Whether any author's group of this name covered a test with this input.
+pub spec fn was_in_group(contributions: [Contribution], key: [u8], input: Fingerprint) -> Bool {
+  any contribution in contributions { has_in_group(contribution, key, input) }
+}
+
+spec fn has_in_group(contribution: Contribution, key: [u8], input: Fingerprint) -> Bool {
+  any at in 0..contribution.headings.size {
+    contribution.headings[at].name_key() == key and any index in 0..contribution.tests.size {
+      contribution.tests[index].contents.input == input and covers(contribution.groups, at, index)
+    }
+  }
 }
 
 // Returns the merged headings by key. A group has its first spelling, and the points that its
@@ -75,26 +89,77 @@ pub fn pool_headings(contributions: [Contribution]) -> Map<Text, Heading> {
 }
 
 // Puts every author's groups in one list, with the tests' new positions, and says which heading
-// each comes under.
+// each comes under. `inputs` has the input at each new position.
 pub fn pool_groups(
   contributions: [Contribution],
   new_positions: [Size],
   headings: Map<Text, Heading>,
+  inputs: ProofOnly<List<Fingerprint>>,
 ) -> (List<Group>, List<Size>) {
+  proved require leads_to(merge.all_tests(contributions), new_positions, inputs)
+  proved require inputs.all_distinct(input => input)
   claim regrouping.fits(result.0, result.1, headings.size)
+  claim every target, entry in headings.entry_list() {
+    every position: Size {
+      regrouping.was_covered(result.0, result.1, target, position)
+        == (position < inputs.size and was_in_group(contributions, entry.key, inputs[position]))
+    }
+  }
 
   keys = headings.keys()
   var groups = List<Group>(), targets = List<Size>(), first_test = 0
-  for contribution in contributions {
+  for at, contribution in contributions {
+    invariant first_test == merge.all_tests(contributions[..at]).size
+    invariant regrouping.fits(groups, targets, keys.size)
+    invariant every target in 0..keys.size {
+      every position: Size {
+        regrouping.was_covered(groups, targets, target, position)
+          == (position < inputs.size
+            and was_in_group(contributions[..at], keys[target], inputs[position]))
+      }
+    }
+
     positions = new_positions[first_test..first_test + contribution.tests.size]
     first_test += contribution.tests.size
-    appending.append_groups(edit groups, contribution.groups, positions)
-    targets.append(contribution.headings.map(heading => {
-      keys.find(heading.key()) else panic("every heading was pooled")
-    }))
+    proof has_its_place(contributions, at)
+    prove leads_to(contribution.tests, positions, inputs)
+    prove contributions[..at + 1] == contributions[..at] + [contribution]
+    pool_one(edit groups, edit targets, contribution, positions, keys, inputs)
   }
 
   (groups, targets)
+}
+
+fn pool_one(
+  edit groups: List<Group>,
+  edit targets: List<Size>,
+  contribution: Contribution,
+  positions: [Size],
+  keys: [Text],
+  inputs: ProofOnly<List<Fingerprint>>,
+) {
+  proved require regrouping.fits(groups, targets, keys.size) and keys.all_distinct(key => key)
+  proved require leads_to(contribution.tests, positions, inputs)
+  proved require inputs.all_distinct(input => input)
+  claim regrouping.fits(groups, targets, keys.size)
+  claim every target in 0..keys.size {
+    every position: Size {
+      regrouping.was_covered(groups, targets, target, position)
+        == (regrouping.was_covered(old groups, old targets, target, position)
+          or (position < inputs.size
+            and has_in_group(contribution, keys[target], inputs[position])))
+    }
+  }
+
+  spec first = groups.size
+  appending.append_groups(edit groups, contribution.groups, positions)
+  targets.append(contribution.headings.map(heading => {
+    keys.find(heading.key()) else panic("every heading was pooled")
+  }))
+
+  prove every at in 0..contribution.headings.size {
+    keys[targets[first + at]] == contribution.headings[at].name_key()
+  }
 }
 
 // The rest is for the proofs.
@@ -117,4 +182,28 @@ spec fn has_all_points(pooled: Map<Text, Heading>, seen: [Heading]) -> Bool {
       if key == heading.name_key() { heading.points is none or kept.points == heading.points }
     }
   }
+}
+
+spec fn leads_to(tests: [SourceTest], positions: [Size], inputs: [Fingerprint]) -> Bool {
+  positions.size == tests.size and every at in 0..tests.size {
+    positions[at] < inputs.size and inputs[positions[at]] == tests[at].contents.input
+  }
+}
+
+// An author's tests come just after those of the earlier authors.
+proof fn has_its_place(contributions: [Contribution], at: Int) {
+  require 0 <= at < contributions.size
+
+  spec first = merge.all_tests(contributions[..at]).size
+  spec own = contributions[at].tests
+  claim merge.all_tests(contributions[..at + 1]).size == first + own.size
+  claim first + own.size <= merge.all_tests(contributions).size
+  claim every k in 0..own.size { merge.all_tests(contributions)[first + k] == own[k] }
+
+  flat_map_join(
+    contributions[..at + 1],
+    contributions[at + 1..],
+    contribution => contribution.tests,
+  )
+  prove contributions[..at + 1] + contributions[at + 1..] == contributions
 }
