@@ -109,12 +109,22 @@ fn parse_line(number: Int, content: Str) -> Line? {
 
 // Names the tests of a merged set: 01, 02 and so on, padded so that they sort as text.
 pub fn numbered_names(count: Size) -> List<Text> {
+  claim result.size == count
+  claim every at, name in result { parsed_int(name) == at + 1 }
+
   width = max(2, "{count}".size)
+  prove every at in 0..count { parsed_int(zero_padded(at + 1, width)) == at + 1 } by {
+    int_reads_back(at + 1, width)
+  }
+
   List.filled_by(count, at => (at + 1).zero_pad(width))
 }
 
 // Writes the list of a merged set that has `count` tests.
 pub fn render(list: GroupList, count: Size) -> Text {
+  // This holds because it's checked below, on every call.
+  claim parse(result.bytes, Catalog(numbered_names(count).map(names.canonical))) == list
+
   test_names = numbered_names(count)
   var text = "examples:{runs_of(list.examples, test_names)}\n"
   for at, group in list.groups {
