@@ -22,6 +22,10 @@ Options is cli.Cli { sources as "SOURCE", out as "-o --out FOLDER" }
 // A reason why no problem can be merged.
 data CannotStart { message: Text }
 
+// The disk only changes through an Output, and one is only opened after the check for overlap.
+claim never uses files except [files.read, Output.open, Output.save, Output.sync]
+claim before Output.open(_) { refuse_overlap returned _ }
+
 // Returns whether everything in the sources was merged.
 fn run(options: Options) -> Bool {
   if options.out is some(out) { refuse_overlap(out.path(), options.sources) }
@@ -67,6 +71,24 @@ fn merge_problem(out: Output?, authors: [Source], problem: Str, places: [Place])
   claim before Output.save(_, _, _, _) {
     sources.read_problem returned _ and merge.merge returned _
   }
+
+  // What's saved is the layout of the merge of all that was read, under the problem's own name.
+  claim before merge.merge(contributions) {
+    last sources.read_problem(_, asked) returned found
+      and asked == places
+      and identical(found, contributions)
+  }
+
+  claim before layout.files_of(merged) {
+    last merge.merge returned made and identical(made, merged)
+  }
+
+  claim before Output.save(_, name, files, _) {
+    name == problem and last layout.files_of returned planned and identical(planned, files)
+  }
+
+  // A problem only counts as merged if it was saved, or was found to be there already.
+  claim if succeeds and out is not none { Output.save returned _ or Output.has returned true }
 
   claim never uses files except [files.read, Output.save, Output.sync]
 

@@ -67,8 +67,16 @@ fn is_clutter(path: Str) -> Bool {
 // Reads every author's part of a problem. If one part can't be read, the problem is refused, since
 // that part might hide a test or contradict an answer.
 pub fn read_problem(sources: [Source], places: [Place]) -> List<Contribution> {
+  // No author is left out.
+  claim if succeeds {
+    result.size == places.size and Source.read_contribution never failed
+  }
+
   var contributions = List<Contribution>(), reasons = List<Text>()
-  for place in places {
+  for at, place in places {
+    invariant contributions.size <= at
+    invariant if contributions.size == at { Source.read_contribution never failed }
+
     contributions.push(sources[place.source].read_contribution(place)) catch e {
       match e {
         Refusal(refusal) => reasons.extend(refusal.reasons)
@@ -77,7 +85,7 @@ pub fn read_problem(sources: [Source], places: [Place]) -> List<Contribution> {
     }
   }
 
-  if not reasons.is_empty() { fail Refusal { reasons } }
+  if contributions.size < places.size { fail Refusal { reasons } }
   contributions
 }
 
