@@ -209,6 +209,39 @@ test "a link stops its problem" with scenarios {
   })
 }
 
+test "a file or a folder that can't be read stops its problem" with scenarios {
+  with_authors(() => {
+    write_file("lee/sum/more/1.in", "1 2\n")
+    write_file("lee/sum/more/1.out", "3\n")
+    path = "lee/{each("sum", "sum/groups.txt", "sum/more", "sum/more/1.in", "sum/more/1.out")}"
+    main_host()
+      .run_function(() => file_details.set_metadata(io.Folder.open_to_edit("."), path, mode: 0))
+    result = run_command("-o out kim lee")
+    expect result.exit_code == 1 and result.stderr.starts_with("sum: stopped\n  {path}")
+    expect names_in("out").is_empty()
+  })
+}
+
+test "whichever call fails, no author's test is passed over" with scenarios {
+  set_time_limit(120s)
+  with_authors(() => {
+    // If Lee's copy were missed or read in part, Kim's example would be public.
+    write_file("lee/sum/more/1.in", "1 2\n")
+    write_file("lee/sum/more/1.out", "3\n")
+    whole = run_command("kim lee")
+    expect whole.stdout.starts_with("sum: can be merged, 3 tests from 5, 0 examples, 2 groups\n")
+
+    call = each(0..=last_call)
+    main_host().edit_disk(disk => disk.failing_calls = [call])
+    result = run_command("kim lee")
+    expect result == whole or (result.exit_code != 0 and result.stdout.is_empty())
+    if call == last_call {
+      // So none was left out.
+      expect main_host().edit_disk(disk => not disk.failing_calls.is_empty())
+    }
+  })
+}
+
 test "a source that can't be read stops everything" with scenarios {
   with_authors(() => {
     expect run_command("-o out kim park")
@@ -225,6 +258,17 @@ test "the output and a source can't be inside one another" with scenarios {
         exit_code: 2,
         stderr: "merge-tests: --out and kim can't be inside one another\n",
       }
+  })
+}
+
+test "the output can't be inside a later source either" with scenarios {
+  with_authors(() => {
+    expect run_command("-o lee/merged kim lee") == CommandResult {
+      exit_code: 2,
+      stderr: "merge-tests: --out and lee can't be inside one another\n",
+    }
+
+    expect names_in("lee") == ["sum"]
   })
 }
 
@@ -269,6 +313,23 @@ test "whatever fails, a problem's folder is whole or isn't there" with scenarios
   with_authors(() => check_all_or_nothing("-o out kim lee"))
 }
 
+test "the next run removes what a killed one left" with scenarios {
+  set_time_limit(120s)
+  with_authors(() => {
+    operation = each(1..=last_pause)
+    (_, killed) = sim.pause_at_file_operation(
+      operation,
+      1m,
+      () => run_command("-o out kim"),
+      caller => sim.kill(caller),
+    )
+    if operation == last_pause { expect killed is none }
+
+    expect run_command("-o out kim").exit_code == 0
+    expect names_in("out") == ["sum"]
+  })
+}
+
 test "two merges into one folder act as if one ran after the other" with scenarios {
   set_time_limit(120s)
   with_authors(() => check_concurrent("-o out kim lee", each("-o out kim lee", "-o out lee kim")))
@@ -283,6 +344,7 @@ test "without --out, it reports and writes nothing" with scenarios {
 }
 
 const last_pause = 200
+const last_call = 200
 
 test "an edit during the merge never parts an input from its answer" with scenarios {
   set_time_limit(120s)
