@@ -26,7 +26,7 @@
 - groups.txt has to be UTF-8. A name, a range or a `*` pattern in it that misses a test stops the problem, and so does a group that's defined twice.
 - A `*` stands for whole words, so it has to follow `/`, or a word and then `_`, `-` or `.`. `big_*` matches big1 and big_2, but not big or bigger1.
 - In groups.txt, a test may also go by the name of a file that it really has, where `.txt`, `.dat` and a folder such as in/ may be left out. A word that could mean two tests, as `all.in` does beside all_in.in, stops the problem. A lone input.txt at the top of a problem's folder is the test `test`.
-- Two inputs or two answers for one name, such as 1.in and 01.in, stop the problem. So does a name that says both, such as in/out1.txt, and a problem with no tests.
+- Two inputs or two answers for one name, such as 1.in and 01.in, stop the problem. So does a name that says both, such as in/out1.txt, and a problem with no tests. But an extension such as .out outweighs the rest of a name.
 - A link, a pipe or a file that can't be read stops its problem. A source that can't be read stops the whole run before anything is written.
 - A problem is stopped if a file changes before it's copied, or if a groups.txt changes while its tests are being read.
 - Names that start with a dot, and __MACOSX, are ignored without a word. So are source code and documents outside any problem's folder.

@@ -178,6 +178,40 @@ test "a second group list isn't passed over" with scenarios {
   })
 }
 
+test "only an examples line makes a test public" with scenarios {
+  with_authors(() => {
+    name = each("sample/1", "samples/1", "examples/1", "public/1", "예제/1", "sample1", "example")
+    write_file("park/p/{name}.in", "1")
+    write_file("park/p/{name}.out", "1")
+    list = each("", "group examples: *", "group sample 0: *", "#examples: *", "examples: #x *")
+    if list != "" { write_file("park/p/groups.txt", list) }
+    expect run_command("-o out park").exit_code == 0
+    expect (read_file("out/p/groups.txt") else "").starts_with("examples:\n")
+    expect (read_file("out/p/renumbering.csv") else "").ends_with(",01,hidden\n")
+  })
+}
+
+test "code and documents outside any problem's folder don't matter" with scenarios {
+  with_authors(() => {
+    for name in ["README.md", "gen.py"] { write_file("kim/{name}", "") }
+    expect run_command("kim lee") == CommandResult { stdout: "sum: can be merged, {sum_summary}" }
+  })
+}
+
+test "problems whose names differ in any other way stay apart" with scenarios {
+  with_authors(() => {
+    for problem in ["a/A1", "b/a1", "b/a01", "b/a_1", "b/a1\n"] {
+      write_file("{problem}/1.in", "1")
+      write_file("{problem}/1.out", problem)
+    }
+
+    lines = ["A1", "a01", "a1", "a1\u{fffd}", "a_1"].map(
+      name => "{name}: can be merged, 1 test from 1, 0 examples, 0 groups\n"
+    )
+    expect run_command("a b") == CommandResult { stdout: lines.join("") }
+  })
+}
+
 test "a Korean name from a Mac is the same problem" with scenarios {
   with_authors(() => {
     for folder in ["a/덧셈", unicode.nfd("b/덧셈")] {

@@ -1,3 +1,4 @@
+import unicode
 import ./fingerprint
 import ./selectors { Catalog }
 
@@ -45,6 +46,18 @@ test "what an author might not expect is noted" {
     "large now lists the tests that it had from small, since @small would add others",
     "lee/3.in is hidden and in no group",
   ]
+}
+
+test "an example needs no group" {
+  expect merge([author("kim", "a=1 b=2", "examples: 1\ngroup all: 2")]).notes.is_empty()
+}
+
+test "a Korean group name from a Mac is the same group" {
+  merged = merge([
+    author("kim", "a=1", "group 작은: 1"),
+    author("lee", "b=2", "group {unicode.nfd("작은")}: 1"),
+  ])
+  expect merged.list_text() == "examples:\ngroup 작은: 01..02\n"
 }
 
 test "a contradiction names every file in it" {

@@ -11,6 +11,9 @@ const habits = [
   ("sum.in.3b", "sum.out.3b", "sum-3-b"),
   ("in/max.txt", "out/max.txt", "max"),
   ("input/input00.txt", "output/output00.txt", "0"),
+  ("inputs/5.txt", "outputs/5.txt", "5"),
+  ("inp5.dat", "answers/5.dat", "5"),
+  ("5.input", "5.answer", "5"),
   ("secret/4/input.txt", "secret/4/output.txt", "secret/4"),
   ("input.txt", "output.txt", "test"),
   ("no_answer.in", "no_answer.out", "no-answer"),
@@ -40,9 +43,37 @@ test "a data file is never passed over, unless it's a known one" {
   expect classify(each("renumbering.csv", "problem.xml")) == :accessory
 }
 
+test "nor is an archive or plain text" {
+  extension = each(
+    "zip",
+    "7z",
+    "rar",
+    "tar",
+    "tar.gz",
+    "tgz",
+    "bz2",
+    "xz",
+    "zst",
+    "alz",
+    "egg",
+    "txt",
+    "dat",
+    "tsv",
+    "bin",
+    "bak",
+  )
+  expect classify("tests.{extension}") == :unknown
+  expect classify("1.in.{extension}") is not :accessory
+}
+
 test "it doesn't guess" {
   path = each("group.txt", "1.q", "tests.zip", "input.7z", "output_in_range.txt", "in/out1.txt")
   expect classify(path) == :unknown
+}
+
+test "an extension outweighs the rest of the name" {
+  expect classify("input/1.out") == :test_file(:answer, "1")
+  expect classify("output1.in") == :test_file(:input, "1")
 }
 
 test canonical {
