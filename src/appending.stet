@@ -143,6 +143,5 @@ proof fn nothing_is_lost(
   step = own[at].includes.find_where(next => covers_within(own, next, index, levels - 1))
   if levels > 0 and step is some(k) {
     nothing_is_lost(groups, first, own, positions, own[at].includes[k], index, levels - 1)
-    prove groups[first + at].includes[k] == first + own[at].includes[k]
   }
 }

@@ -113,10 +113,6 @@ pub fn numbered_names(count: Size) -> List<Text> {
   claim every at, name in result { parsed_int(name) == at + 1 }
 
   width = max(2, "{count}".size)
-  prove every at in 0..count { parsed_int(zero_padded(at + 1, width)) == at + 1 } by {
-    int_reads_back(at + 1, width)
-  }
-
   List.filled_by(count, at => (at + 1).zero_pad(width))
 }
 

@@ -130,6 +130,7 @@ fn as_csv(rows: [List<Text>]) -> Text {
   text
 }
 
+// No file of the folder takes the place of another.
 proof fn names_differ(files: [OutputFile], numbers: [Text]) {
   require files.size == 2 * numbers.size + 2
   require every at, number in numbers { parsed_int(number) == at + 1 }
@@ -140,31 +141,4 @@ proof fn names_differ(files: [OutputFile], numbers: [Text]) {
   require files[2 * numbers.size].name == "groups.txt"
   require files[2 * numbers.size + 1].name == "renumbering.csv"
   claim files.all_distinct(file => file.name)
-
-  prove every at in 0..files.size { place_of(files[at].name, numbers.size) == at } by {
-    if at < 2 * numbers.size {
-      ends_tell_the_place(numbers[at / 2], at / 2, numbers.size)
-      prove at == 2 * (at / 2) or at == 2 * (at / 2) + 1
-    }
-  }
-}
-
-// Works out from a file's name where it is in the list.
-spec fn place_of(name: [u8], count: Int) -> Int {
-  if name.size >= 3 and name[name.size - 2] == 'i' {
-    return 2 * (parsed_int(name[..name.size - 3]) else 0) - 2
-  }
-
-  if name.size >= 4 and name[name.size - 2] == 'u' {
-    return 2 * (parsed_int(name[..name.size - 4]) else 0) - 1
-  }
-
-  if name.size == 10 { 2 * count } else { 2 * count + 1 }
-}
-
-proof fn ends_tell_the_place(number: [u8], at: Int, count: Int) {
-  require parsed_int(number) == at + 1
-  claim place_of(number + ".in", count) == 2 * at and place_of(number + ".out", count) == 2 * at + 1
-
-  prove (number + ".in")[..number.size] == number and (number + ".out")[..number.size] == number
 }

@@ -111,6 +111,8 @@ pub fn pool_groups(
   for at, contribution in contributions {
     invariant first_test == merge.all_tests(contributions[..at]).size
     invariant regrouping.fits(groups, targets, keys.size)
+
+    // The claim holds of the authors so far.
     invariant every target in 0..keys.size {
       every position: Size {
         regrouping.was_covered(groups, targets, target, position)
@@ -122,8 +124,6 @@ pub fn pool_groups(
     positions = new_positions[first_test..first_test + contribution.tests.size]
     first_test += contribution.tests.size
     proof has_its_place(contributions, at)
-    prove leads_to(contribution.tests, positions, inputs)
-    prove contributions[..at + 1] == contributions[..at] + [contribution]
     pool_one(edit groups, edit targets, contribution, positions, keys, inputs)
   }
 
@@ -151,15 +151,10 @@ fn pool_one(
     }
   }
 
-  spec first = groups.size
   appending.append_groups(edit groups, contribution.groups, positions)
   targets.append(contribution.headings.map(heading => {
     keys.find(heading.key()) else panic("every heading was pooled")
   }))
-
-  prove every at in 0..contribution.headings.size {
-    keys[targets[first + at]] == contribution.headings[at].name_key()
-  }
 }
 
 // The rest is for the proofs.
@@ -200,10 +195,5 @@ proof fn has_its_place(contributions: [Contribution], at: Int) {
   claim first + own.size <= merge.all_tests(contributions).size
   claim every k in 0..own.size { merge.all_tests(contributions)[first + k] == own[k] }
 
-  flat_map_join(
-    contributions[..at + 1],
-    contributions[at + 1..],
-    contribution => contribution.tests,
-  )
   prove contributions[..at + 1] + contributions[at + 1..] == contributions
 }

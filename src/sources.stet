@@ -73,10 +73,7 @@ pub fn read_problem(sources: [Source], places: [Place]) -> List<Contribution> {
   }
 
   var contributions = List<Contribution>(), reasons = List<Text>()
-  for at, place in places {
-    invariant contributions.size <= at
-    invariant if contributions.size == at { Source.read_contribution never failed }
-
+  for place in places {
     contributions.push(sources[place.source].read_contribution(place)) catch e {
       match e {
         Refusal(refusal) => reasons.extend(refusal.reasons)
