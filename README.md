@@ -57,14 +57,23 @@ group large 70: @small big_*    # @ includes another group in this file
 The file is optional, and `*` alone is every test. Authors' groups of the same name become one. If an inclusion would now bring in tests that the group didn't cover, the tests that it stood for are listed in its place. A test stays public only if every author who has it made it public.
 
 ## What's proved, and what's tested
-The proofs start from a problem's tests and groups as they were read. Files count as equal if their lines have the same SHA-256.
+The proofs start from each author's tests and groups as they were read, and end at the list of files that's handed over to be saved. Files count as equal if their lines have the same SHA-256.
 
-**Proved, for any tests and groups:**
-- Joining the groups leaves each one covering exactly what it covered for its authors, through inclusions of any depth, even circular ones. Matching the groups by name and putting the new numbers in them is only tested.
-- Every old test leads to a new one that has the same input and the same answer, and no input is there twice.
-- Numbering fails exactly when equal inputs have different answers. Nothing is saved for a problem whose merge failed.
-- The new list of examples has no input that any author hid. Numbering hides no other input.
+**Proved, for any authors, tests and groups:**
+- A merge is refused exactly when there are no tests, equal inputs have different answers, or two authors give a group different points.
+- There's one group for each name that the authors used, ignoring case and how Hangul is composed, with the points that they gave it. It covers exactly the inputs that their groups of that name covered, through inclusions of any depth, even circular ones.
+- Every test of every author leads to a new one that has the same input and the same answer, and no input is there twice.
+- The examples are exactly the inputs that no author hid.
+- In the list of files, NN.in and NN.out are the input and the answer of one old test, and no name is used twice. The table has a row for every old test, with the number that has its input and its answer, and whether that's public.
+- Only that list is handed over to be saved, and nothing is if an author's part couldn't be read or the merge was refused.
+- Pairing puts every file that it's given in a pair or among those left out, or else refuses. A pair's files were read as the input and the answer of one name. How a name is read is only tested.
+- The disk is only changed by the code that saves, and only after the check that `--out` and the sources are apart. That check itself is only tested.
 
-**Checked on every run:** the new groups.txt reads back as what was meant, and each file still has the same lines when it's copied. The runtime lets the program write only below `--out`.
+**Checked on every run:** the new groups.txt reads back as what was meant, by the program's own reader. Each file still has the same lines when it's copied, and an author's groups.txt is the same before and after the tests are read. The runtime lets the program write only below `--out`.
 
-**Only tested:** pairing names, ignoring line endings, reading groups.txt, copying each pair to its number, and the table. Whole merges are compared with a plain model. Simulations check that a problem's folder is whole or absent after a kill, a power cut or a failing disk, and try two runs at once and an author's edit during a run. Scripts try links, pipes, 4,000 tests and a 100 MB input on a real disk.
+**Only tested:**
+- Reading: finding the problems and their files, passing over clutter, naming habits, line endings, and groups.txt, which decides what an author made public. Some 200 odd names are tried, to see that each file is in the table, is named in the report or is clutter. Unreadable files are tried too, and a failure at each read.
+- Saving: copying the listed files, and recognizing an earlier merge. Simulations check that a problem's folder is whole or absent after a kill, a power cut or a failing disk, and try two runs at once and an author's edit during a run.
+- The report, the exit code, and that one problem's stop leaves the others alone.
+- Whole runs are compared with a plain model, which draws two problems from three authors, with contradictions, points, subfolders, seven naming habits, ranges, `*` and tests named by their files.
+- Scripts try links, pipes, 4,000 tests and a 100 MB input on a real disk.
