@@ -26,6 +26,9 @@ data CannotStart { message: Text }
 claim never uses files except [files.read, Output.open, Output.save, Output.sync]
 claim before Output.open(_) { refuse_overlap returned _ }
 
+// So the claims of `merge_problem` cover all that's saved.
+claim never uses Output.save except [merge_problem]
+
 // Returns whether everything in the sources was merged.
 fn run(options: Options) -> Bool {
   if options.out is some(out) { refuse_overlap(out.path(), options.sources) }
