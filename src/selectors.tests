@@ -64,3 +64,15 @@ test "a word that could mean two tests chooses neither" {
   expect select_among(paths, "all") == ["all.in"]
   expect select_among(paths, "all_in.in") == ["all_in.in"]
 }
+
+test "a folder's * has the test that's named after the folder" {
+  paths = "sub1/input.txt sub1/output.txt sub1/input2.txt sub1/output2.txt"
+  expect select_among(paths, "sub1/*") == ["sub1/input.txt", "sub1/input2.txt"]
+}
+
+test "a * that stands for one test's extensions doesn't choose another test" {
+  paths = "sample.in sample.out sample_big.in sample_big.out"
+  expect select_among(paths, "sample.*") fails Refusal.of(
+    "sample.* fits the file sample.in but not its test's name, so name the tests in another way"
+  )
+}
