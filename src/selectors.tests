@@ -76,3 +76,45 @@ test "a * that stands for one test's extensions doesn't choose another test" {
     "sample.* fits the file sample.in but not its test's name, so name the tests in another way"
   )
 }
+
+// Tests whose names start alike, and what's around a name in the paths of its files.
+const stems: List<Text> = ["n", "n1", "n_b", "n.d", "nb", "n/1", "n/b/2", "n/b", "3", "3_x"]
+
+table Habit  | before_input: Str | after_input: Str | before_answer: Str | after_answer: Str {
+  extension  | ""                | ".in"            | ""                 | ".out"
+  suffix     | ""                | "_in.txt"        | ""                 | "_out.txt"
+  prefix     | "input_"          | ".txt"           | "output_"          | ".txt"
+  folders    | "in/"             | ".dat"           | "out/"             | ".dat"
+  own_folder | ""                | "/input.txt"     | ""                 | "/output.txt"
+}
+
+test "a * takes every test whose file it fits, and a folder's takes no other" (
+  habits: [Habit?; 10],
+) {
+  var paths = List<Text>()
+  for at, stem in stems {
+    habit = habits[at] else continue
+    if habit is :prefix and stem.has('/') { continue }  // input_n/ isn't a folder of inputs.
+    paths.push("{habit.before_input}{stem}{habit.after_input}")
+    paths.push("{habit.before_answer}{stem}{habit.after_answer}")
+  }
+
+  pairs = pairing.pair_files(paths).pairs
+  catalog = Catalog.of_pairs(pairs)
+  for path in paths {
+    for end in 1..path.size {
+      prefix = path[..end]
+      fitting =
+        pairs.filter(pair => pair.input.starts_with(prefix) or pair.answer.starts_with(prefix))
+      chosen = catalog.select("{prefix}*").map(at => pairs[at]) catch _ {
+        expect not prefix.ends_with("/")
+        continue
+      }
+
+      expect fitting.all(pair => chosen.has(pair))
+      if prefix.ends_with("/") {
+        expect chosen.all(pair => fitting.has(pair) or pair.input.starts_with("in/{prefix}"))
+      }
+    }
+  }
+}
