@@ -87,20 +87,36 @@ pub fn canonical(written: Str) -> Text { join_parts(fold(written).split('/').map
 // The canonical ways to write a file's path: with or without a folder such as in/, and with or
 // without .txt or .dat.
 pub fn file_spellings(path: Str) -> List<Text> {
+  var written = List<Text>()
+  for whole in with_and_without_role_folders(path) {
+    written.push_unique(whole)
+    written.push_unique(without_plain_extension(whole))
+  }
+
+  written.map(spelling => canonical(spelling))
+}
+
+// Whether the path starts with the words of `prefix`, and then the very separator that ends it. So
+// 01.in starts with "1.", but not with "1_".
+pub fn starts_with_words(path: Str, prefix: Str) -> Bool {
+  words = canonical(prefix)
+  for whole in with_and_without_role_folders(path) {
+    for at, byte in whole.bytes {
+      if byte == prefix.bytes.last() and canonical(whole[..at]) == words { return true }
+    }
+  }
+
+  false
+}
+
+fn with_and_without_role_folders(path: Str) -> List<Text> {
   folded = fold(path)
   var parts = folded.split('/').list()
   file = parts.pop() else panic("a split has at least one part")
   parts.retain(folder => role_of_word(folder) is none)
   parts.push(file)
   short = parts.join("/")
-
-  var written = List<Str>()
-  for whole in [folded[..], short[..]] {
-    written.push_unique(whole)
-    written.push_unique(without_plain_extension(whole))
-  }
-
-  written.map(canonical)
+  [folded, short]
 }
 
 // A lone input.txt has nothing else in its path, so its test is called "test".

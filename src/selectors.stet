@@ -5,8 +5,12 @@ import ./pairing { Pair }
 import ./refusal { Refusal }
 
 // One folder's tests. `positions` has each by its canonical name, and `meanings` has the tests that
-// a canonical word may mean, by their own names or their files'.
-pub type Catalog { positions: Map<Text, Size>, meanings: Map<Text, List<Size>> }
+// a canonical word may mean, by their own names or their files'. `files` has each file's test.
+pub type Catalog {
+  positions: Map<Text, Size>,
+  meanings: Map<Text, List<Size>>,
+  files: Map<Text, Size> = Map(),
+}
 
 // For tests that only go by their own names.
 pub fn Catalog.new(test_names: [Text]) -> Catalog {
@@ -22,8 +26,11 @@ pub fn Catalog.new(test_names: [Text]) -> Catalog {
 pub fn Catalog.of_pairs(pairs: [Pair]) -> Catalog {
   var catalog = Catalog.new(pairs.map(pair => pair.name))
   for at, pair in pairs {
-    for spelling in names.file_spellings(pair.input) + names.file_spellings(pair.answer) {
-      catalog.meanings.get_or_insert(spelling, []).push_unique(at)
+    for path in [pair.input[..], pair.answer[..]] {
+      catalog.files[path] = at
+      for spelling in names.file_spellings(path) {
+        catalog.meanings.get_or_insert(spelling, []).push_unique(at)
+      }
     }
   }
 
@@ -62,8 +69,41 @@ fn Catalog.starting_with(self, prefix: Str) -> List<Size> {
   }
 
   start = names.canonical(prefix) + separator
-  found = @positions.filter_map((name, at) => if name.starts_with(start) { at } else { none })
+  found = if separator == "/" {
+    @with_name_or_file_from(start)
+  } else {
+    @with_name_from(start, prefix)
+  }
+
   if found.is_empty() { fail Refusal.of("no test matches {prefix}*") }
+  found.keys().sorted()
+}
+
+// The tests that have a name or a file which starts so. The test big/input.txt is called big, but
+// is still in big/.
+fn Catalog.with_name_or_file_from(self, start: Str) -> Set<Size> {
+  var found = Set<Size>()
+  for word, tests in @meanings {
+    if word.starts_with(start) { found.extend(tests) }
+  }
+
+  found
+}
+
+// The tests whose own names start so. But beside sample.in, sample.* is more likely to mean that
+// test than sample_big, and a wrong guess could publish a hidden one.
+fn Catalog.with_name_from(self, start: Str, prefix: Str) -> Set<Size> {
+  found =
+    Set.of(@positions.filter_map((name, at) => if name.starts_with(start) { at } else { none }))
+  passed_over = @with_name_or_file_from(start).difference(found)
+  for path, at in @files {
+    if passed_over.has(at) and names.starts_with_words(path, prefix) {
+      fail Refusal.of(
+        "{prefix}* fits the file {path} but not its test's name, so name the tests in another way"
+      )
+    }
+  }
+
   found
 }
 

@@ -77,6 +77,12 @@ test "a * that stands for one test's extensions doesn't choose another test" {
   )
 }
 
+test "nor does it if the file is spelled in another way" {
+  paths = "in/01.txt out/01.txt in/01_big.txt out/01_big.txt"
+  expect select_among(paths, each("1.*", "./01.*", "IN/01.*")) fails Refusal { .. }
+  expect select_among(paths, "1_*") == ["in/01_big.txt"]
+}
+
 // Tests whose names start alike, and what's around a name in the paths of its files.
 const stems: List<Text> = ["n", "n1", "n_b", "n.d", "nb", "n/1", "n/b/2", "n/b", "3", "3_x"]
 
