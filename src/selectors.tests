@@ -124,3 +124,13 @@ test "a * takes every test whose file it fits, and a folder's takes no other" (
     }
   }
 }
+
+test "a word that's meant to leave a test out doesn't choose it" {
+  expect select("-2") fails Refusal.of(
+    "-2 can't start or end with -: a range is written 1..5, and no word leaves tests out"
+  )
+}
+
+test "a folder's name and a slash don't choose the test of that name" {
+  expect select("big/") fails Refusal.of("big/ can't end with /: a folder's tests are big/*")
+}
