@@ -134,3 +134,12 @@ test "a word that's meant to leave a test out doesn't choose it" {
 test "a folder's name and a slash don't choose the test of that name" {
   expect select("big/") fails Refusal.of("big/ can't end with /: a folder's tests are big/*")
 }
+
+// A . or a _ there only separates words, and a / in front is the problem's folder.
+test "no mark at either end of a word is passed over, if it could mean something" {
+  mark = "{Char(u8(each(33..127)))}"
+  word = each("2", "big", "input2.txt", "big/1", "1..2", "big_*")
+  if mark.bytes.any(byte => byte.is_letter() or byte.is_digit()) or mark is "." | "_" { return }
+  if mark != "/" { expect select("{mark}{word}") fails Refusal { .. } }
+  expect select("{word}{mark}") fails Refusal { .. }
+}
