@@ -24,6 +24,7 @@
 - Being an example and being in a group are separate, so a test that becomes hidden stays in its groups.
 - A hidden test that's in no group is kept. If the problem has groups, the report names it.
 - groups.txt has to be UTF-8. A name, a range or a `*` pattern in it that misses a test stops the problem, and so does a group that's defined twice.
+- A word in groups.txt can't start or end with `-`, or end with `/`, since `-2` or `sample/` could be meant to leave a test out or to name a folder. The file -2.in is the test `2`.
 - A `*` stands for whole words, so it has to follow `/`, or a word and then `_`, `-` or `.`. `big_*` matches big1 and big_2, but not big or bigger1. One that fits a test's file but not its name, as `big.*` does big.in, stops the problem. `big/*` is every test that has a file in that folder or below it.
 - In groups.txt, a test may also go by the name of a file that it really has, where `.txt`, `.dat` and a folder such as in/ may be left out. A word that could mean two tests, as `all.in` does beside all_in.in, stops the problem. A lone input.txt at the top of a problem's folder is the test `test`.
 - Two inputs or two answers for one name, such as 1.in and 01.in, stop the problem. So does a name that says both, such as in/out1.txt, and a problem with no tests. But an extension such as .out outweighs the rest of a name.

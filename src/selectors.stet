@@ -39,6 +39,17 @@ pub fn Catalog.of_pairs(pairs: [Pair]) -> Catalog {
 
 // A word that finds nothing is refused, since a slip would otherwise shrink a group unnoticed.
 pub fn Catalog.select(self, word: Str) -> List<Size> {
+  // A name's canonical form would lose these marks, though the author meant something by them.
+  if word.starts_with("-") or word.ends_with("-") {
+    fail Refusal.of(
+      "{word} can't start or end with -: a range is written 1..5, and no word leaves tests out"
+    )
+  }
+
+  if word.ends_with("/") {
+    fail Refusal.of("{word} can't end with /: a folder's tests are {word}*")
+  }
+
   if word == "*" { return @positions.values() }
   if word.strip_suffix("*") is some(prefix) { return @starting_with(prefix) }
   if word.cut_text("..") is (first, some(last)) { return @numbered(first, last) }
