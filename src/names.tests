@@ -93,3 +93,7 @@ test "names sort as people count" {
 test "a test's name can be written in a group list as it's shown" (path: Text) {
   if classify("{path}.in") is :test_file(_, name) { expect canonical(name) == name }
 }
+
+test "a test whose name ends as code does isn't left out" {
+  expect classify(each("in/max.h.txt", "out/max.h.txt")) == :unknown
+}
