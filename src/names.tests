@@ -97,3 +97,15 @@ test "a test's name can be written in a group list as it's shown" (path: Text) {
 test "a test whose name ends as code does isn't left out" {
   expect classify(each("in/max.h.txt", "out/max.h.txt")) == :unknown
 }
+
+// If only one of its files is left out, the other has no partner, and that stops the problem.
+test "in no habit does a word in a test's name get both of its files left out" {
+  word = each(accessory_extensions.keys())
+  separator = each(".", "_", "-", " ")
+  for (input, answer, _) in habits {
+    expect not [input, answer].all(path => {
+      (stem, some(extension)) = path.cut_last('.') else return false
+      classify("{stem}{separator}{word}.{extension}") is :accessory
+    })
+  }
+}
