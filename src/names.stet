@@ -42,19 +42,23 @@ pub fn classify(path: Str) -> Kind {
 
   (stem, last_part) = plain.cut_last('.')
   other_folders = folders.filter(folder => role_of_word(folder) is none)
+  words = words_of(plain)
+  roles = folders.filter_map(folder => role_of_word(folder))
+    + words.filter_map(word => role_of_word(word))
 
   if last_part is some(extension) {
     if role_of_extension(extension) is some(role) {
       return :test_file(role, name_of(other_folders, without_role_prefix(words_of(stem))))
     }
 
-    if accessory_extensions.has(extension) { return :accessory }
+    // gen.py.txt is code, but in/max.h.txt may be a test.
+    if accessory_extensions.has(extension) {
+      return if plain == file or roles.is_empty() { :accessory } else { :unknown }
+    }
+
     if plain == file and not is_test_number(extension) { return :unknown }
   }
 
-  words = words_of(plain)
-  roles = folders.filter_map(folder => role_of_word(folder))
-    + words.filter_map(word => role_of_word(word))
   role = agreed_role(roles, words) else return :unknown
   :test_file(role, name_of(other_folders, words.filter(word => role_of_word(word) is none)))
 }

@@ -34,7 +34,8 @@ test "a name from a Mac is the same name" {
 }
 
 test "code and documents aren't tests" {
-  path = each("gen.py", "input_gen.cpp", "in/gen.py", "README", "readme.txt", "문제.hwp")
+  path =
+    each("gen.py", "gen.py.txt", "input_gen.cpp", "in/gen.py", "README", "readme.txt", "문제.hwp")
   expect classify(path) == :accessory
 }
 
