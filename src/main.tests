@@ -437,6 +437,31 @@ test "an edit during the merge never publishes a hidden input" with scenarios {
   })
 }
 
+test "a test that's moved while its folder is listed isn't lost" with scenarios {
+  set_time_limit(120s)
+  with_authors(() => {
+    // Lee hides Kim's example, and moves it from one folder to another.
+    hidden = [("1.in", "1 2\n"), ("1.out", "3\n")]
+    for (name, text) in hidden { write_file("lee/sum/a/{name}", text) }
+    write_file("lee/sum/b/.keep", "")
+
+    operation = each(1..=last_pause)
+    (result, edit_made) = sim.pause_at_file_operation(
+      operation,
+      1m,
+      () => run_command("kim lee"),
+      _ => for (name, text) in hidden {
+        write_file("lee/sum/b/{name}", text)
+        remove_file("lee/sum/a/{name}")
+      },
+    )
+    if operation == last_pause { expect edit_made is none }
+
+    expect result.stdout.starts_with("sum: can be merged, 3 tests from 5, 0 examples")
+      or (result.exit_code == 1 and result.stdout.is_empty())
+  })
+}
+
 test "a merge agrees with a plain model" (first: model.Problem, second: model.Problem)
     with scenarios {
   set_time_limit(120s)
