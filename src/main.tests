@@ -462,6 +462,84 @@ test "a test that's moved while its folder is listed isn't lost" with scenarios 
   })
 }
 
+// Lee's files before and after an edit. Each word is PATH=INPUT, for both files of a test, or is
+// the tests of groups.txt. In all of them Lee hides Kim's example, whose input is 1.
+table Edit  | before: Str                           | after: Str {
+  move_up   | "a/1=7 b/2=1"                         | "a/1=7 a/2=1"
+  move_down | "a/2=1 b/1=7"                         | "b/1=7 b/2=1"
+  trade     | "a/1=2 a/2=2 a/3=2 a/4=2 a/5=2 b/1=1" | "a/1=1 a/2=2 a/3=2 a/4=2 a/5=2 b/1=2"
+  add_test  | "a/1=1 a/1"                           | "a/1=1 a/2=7 *"
+  add_list  | "a/1=1 b/1=7"                         | "a/1=1 b/1=8 *"
+  drop_list | "a/1=1 b/1=7 *"                       | "a/1=1 b/1=8"
+}
+
+const last_operation = 400
+
+fn files_in_state(state: Str) -> Map<Text, Text> {
+  var files = Map<Text, Text>()
+  for word in state.words() {
+    if word.cut('=') is (stem, some(input)) {
+      files["lee/p/{stem}.in"] = input
+      files["lee/p/{stem}.out"] = "yes"
+    } else {
+      files["lee/p/groups.txt"] = "group all: {word}"
+    }
+  }
+
+  files
+}
+
+fn saved_in(out: Str) -> List<(Text, Text?)> {
+  folder: Path = "./{out}/p"
+  names_in(folder).map(name => (Text(name), read_file("{out}/p/{name}")))
+}
+
+test "whatever an author edits, what's saved is the folder as it was or as it became"
+    with scenarios {
+  set_time_limit(120s)
+  change = each(Edit.all)
+  operation = each(1..=last_operation)
+  (before, after) = (files_in_state(change.before), files_in_state(change.after))
+  scenarios.run(main, autostart: false, () => {
+    for (path, text) in [
+      ("1.in", "1"),
+      ("1.out", "yes"),
+      ("2.in", "2"),
+      ("2.out", "yes"),
+      ("groups.txt", "examples: 1"),
+    ] {
+      write_file("kim/p/{path}", text)
+    }
+
+    for folder in ["a", "b"] { write_file("lee/p/{folder}/.keep", "") }
+    for path, text in before { write_file(path, text) }
+    expect run_command("-o before kim lee").exit_code == 0
+
+    (result, edit_made) = sim.pause_at_file_operation(
+      operation,
+      1m,
+      () => run_command("-o out kim lee"),
+      _ => {
+        for path, _ in before {
+          if not after.has(path) { remove_file(path) }
+        }
+
+        for path, text in after {
+          if before.get(path) != text { write_file(path, text) }
+        }
+      },
+    )
+    if operation == last_operation { expect edit_made is none }
+
+    expect run_command("-o after kim lee").exit_code == 0
+    if result.exit_code == 0 {
+      expect saved_in("out") == saved_in("before") or saved_in("out") == saved_in("after")
+    } else {
+      expect result.exit_code == 1 and names_in("out").is_empty()
+    }
+  })
+}
+
 test "a merge agrees with a plain model" (first: model.Problem, second: model.Problem)
     with scenarios {
   set_time_limit(120s)
