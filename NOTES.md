@@ -30,7 +30,7 @@
 - Two inputs or two answers for one name, such as 1.in and 01.in, stop the problem. So does a name that says both, such as in/out1.txt, and a problem with no tests. But an extension such as .out outweighs the rest of a name.
 - A .txt or .dat file that could be either code or a test's file, such as in/max.h.txt, stops the problem.
 - A link, a pipe or a file that can't be read stops its problem. A source that can't be read stops the whole run before anything is written.
-- A problem is stopped if a file's lines change between being compared and being copied, or if a groups.txt changes while its tests are being read.
+- A problem is stopped if a file's lines change between being compared and being copied, or if an author adds, moves, removes or changes any of its files while they are being read.
 - Names that start with a dot, and __MACOSX, are ignored without a word. So are source code and documents outside any problem's folder.
 - Numbers have two digits, or as many as the last one needs.
 - If the output already has a problem with the same files, it's reported as already merged. If they differ, the problem is stopped and the folder is left alone.

@@ -69,7 +69,7 @@ The proofs start from each author's tests and groups as they were read, and end 
 - Pairing puts every file that it's given in a pair or among those left out, or else refuses. A pair's files were read as the input and the answer of one name. How a name is read is only tested.
 - The disk is only changed by the code that saves, and only after the check that `--out` and the sources are apart. That check itself is only tested.
 
-**Checked on every run:** the new groups.txt reads back as what was meant, by the program's own reader. Each file still has the same lines when it's copied, and an author's groups.txt is the same before and after the tests are read. The runtime lets the program write only below `--out`.
+**Checked on every run:** the new groups.txt reads back as what was meant, by the program's own reader. Each file still has the same lines when it's copied. An author's groups.txt, and the names, sizes and times of the files, are the same before and after the tests are read. The runtime lets the program write only below `--out`.
 
 **Only tested:**
 - Reading: finding the problems and their files, passing over clutter, naming habits, line endings, and groups.txt, which decides what an author made public. Some 200 odd names are tried, to see that each file is in the table, is named in the report or is clutter. Unreadable files are tried too, and a failure at each read.

@@ -89,7 +89,8 @@ pub fn read_problem(sources: [Source], places: [Place]) -> List<Contribution> {
 fn Source.read_contribution(self, place: Place) -> Contribution {
   shown = @shown(place.folder)
   folder = @folder.subfolder(place.folder)
-  paths = regular_files(folder) catch Refusal(refusal) { fail refusal.about(shown) }
+  listed = entries_in(folder)
+  paths = regular_files(listed) catch refusal { fail refusal.about(shown) }
   list_name = paths.first_where(path => path.equals_no_case_ascii(group_list.file_name))
   paired = pairing.pair_files(paths.filter(path => path != list_name)) catch refusal {
     fail refusal.about(shown)
@@ -109,9 +110,13 @@ fn Source.read_contribution(self, place: Place) -> Contribution {
   })
 
   // The list names the tests, so an old list with newer files could make a hidden input an example.
+  // Its bytes are compared, since an edit may keep the size and the time.
   if list_name is some(name) and folder.read(name) != list_bytes {
     fail Refusal.of("{shown}/{name} changed during the merge")
   }
+
+  // A test that moved meanwhile may have been missed, and it may hide another author's example.
+  if entries_in(folder) != listed { fail Refusal.of("{shown} changed during the merge") }
 
   tests = List.filled_by(paired.pairs.size, at => {
     (input, answer) = fingerprints[at]
@@ -136,11 +141,14 @@ fn Source.file(self, place: Place, name: Str) -> SourceFile {
   SourceFile { source: place.source, path, shown: @shown(path) }
 }
 
-fn regular_files(folder: io.Folder) -> List<Text> {
-  entries = folder.walk(enter: path => not is_clutter(path)).filter(entry => {
+// Everything but folders and clutter. An entry has its file's size, time and identity.
+fn entries_in(folder: io.Folder) -> List<io.Entry> {
+  folder.walk(enter: path => not is_clutter(path)).filter(entry => {
     entry.stat.kind is not :folder and not is_clutter(entry.name)
   })
+}
 
+fn regular_files(entries: [io.Entry]) -> List<Text> {
   odd = entries.filter(entry => entry.stat.kind is not :file)
   if not odd.is_empty() {
     fail Refusal {
