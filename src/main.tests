@@ -428,10 +428,7 @@ test "an edit during the merge never publishes a hidden input" with scenarios {
       example = (read_file("out/sum/groups.txt") else "").lines()[0].trim_prefix("examples: ")
       expect read_file("out/sum/{example}.in") == "1 2\n"
     } else {
-      // 2.out gets shorter, and a read that meets its end too soon reports that as busy.
-      expect result.exit_code == 1
-      expect result.stderr.ends_with("changed during the merge\n")
-        or result.stderr == "sum: stopped\n  kim/sum/2.out: it's busy\n"
+      expect result.exit_code == 1 and result.stderr.ends_with("changed during the merge\n")
       expect names_in("out").is_empty()
     }
   })
