@@ -161,8 +161,21 @@ fn regular_files(entries: [io.Entry]) -> List<Text> {
 
 pub fn fingerprint_of(folder: io.Folder, path: Str) -> Fingerprint {
   var fingerprinter = Fingerprinter()
-  folder.open(path).read_with(chunk => fingerprinter.add(chunk))
+  read_chunks(folder, path, chunk => fingerprinter.add(chunk))
   fingerprinter.finish()
+}
+
+fn read_chunks<E>(folder: io.Folder, path: Str, add: fn([u8]) fails E) {
+  file = folder.open(path)
+  size = file.size()
+  file.read_with(add) catch io.Error(failure) {
+    // A read that meets the file's end too soon only says that it's busy.
+    if failure.reason is :busy and file.size() < size {
+      fail Refusal.of("{folder.name_of(path)} changed during the merge")
+    }
+
+    fail failure
+  }
 }
 
 // Passes a file on in chunks, and then fails unless it still holds what the merge was decided by.
@@ -175,7 +188,7 @@ pub fn read_again<E>(
   add: fn([u8]) fails E,
 ) {
   var fingerprinter = Fingerprinter()
-  sources[file.source].folder.open(file.path).read_with(chunk => {
+  read_chunks(sources[file.source].folder, file.path, chunk => {
     fingerprinter.add(chunk)
     add(chunk)
   })
