@@ -434,6 +434,41 @@ test "an edit during the merge never publishes a hidden input" with scenarios {
   })
 }
 
+// Unlike `write_file`, this gives each file the same time, as `cp -p` may.
+fn put_with_example(example: Int) {
+  main_host().edit_disk(disk => {
+    for number in 1..=2 {
+      disk.files["kim/p/{number}.in"] =
+        concat([if number == example { "public" } else { "hidden" }])
+      disk.files["kim/p/{number}.out"] = concat(["yes"])
+    }
+
+    disk.files["kim/p/groups.txt"] = concat(["examples: {example}"])
+  })
+}
+
+test "nor does an edit that keeps each file's size and time" with scenarios {
+  set_time_limit(120s)
+  scenarios.run(main, autostart: false, () => {
+    put_with_example(1)
+    operation = each(1..=last_pause)
+    (result, edit_made) = sim.pause_at_file_operation(
+      operation,
+      1m,
+      () => run_command("-o out kim"),
+      _ => put_with_example(2),
+    )
+    if operation == last_pause { expect edit_made is none }
+
+    if result.exit_code == 0 {
+      example = (read_file("out/p/groups.txt") else "").lines()[0].trim_prefix("examples: ")
+      expect read_file("out/p/{example}.in") == "public"
+    } else {
+      expect result.exit_code == 1 and result.stderr.ends_with("changed during the merge\n")
+    }
+  })
+}
+
 test "a test that's moved while its folder is listed isn't lost" with scenarios {
   set_time_limit(120s)
   with_authors(() => {
