@@ -31,6 +31,13 @@ claim never uses Output.save except [merge_problem]
 
 // Returns whether everything in the sources was merged.
 fn run(options: Options) -> Bool {
+  // The check for overlap is of the folder that's opened, and of every source.
+  claim before Output.open(opened) {
+    last refuse_overlap(checked, folders) returned _
+      and identical(checked, opened)
+      and identical(folders, options.sources)
+  }
+
   if options.out is some(out) { refuse_overlap(out.path(), options.sources) }
   authors = options.sources.map(source => Source.open(source.path(), source.text()))
   survey = sources.survey(authors)
@@ -87,6 +94,10 @@ fn merge_problem(out: Output?, authors: [Source], problem: Str, places: [Place])
   }
 
   claim before Output.save(_, name, files, _) {
+    name == problem and last layout.files_of returned planned and identical(planned, files)
+  }
+
+  claim before Output.has(_, name, files) {
     name == problem and last layout.files_of returned planned and identical(planned, files)
   }
 

@@ -19,6 +19,11 @@ pub fn pair_files(paths: [Text]) -> Pairing {
     }
   }
 
+  // Only code and documents are left out.
+  claim if succeeds {
+    every path in result.accessories { names.classify(path) == :accessory }
+  }
+
   // A pair's files were given, and are the input and the answer of one name.
   claim if succeeds {
     every pair in result.pairs {
@@ -33,6 +38,7 @@ pub fn pair_files(paths: [Text]) -> Pairing {
 
   var by_name = Map<Text, Candidates>(), accessories = List<Text>(), reasons = List<Text>()
   for at, path in paths {
+    invariant every left_out in accessories { names.classify(left_out) == :accessory }
     invariant every name, found in by_name {
       (every input in found.inputs {
         paths.has(input) and names.classify(input) == :test_file(:input, name)

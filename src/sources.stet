@@ -72,6 +72,17 @@ pub fn read_problem(sources: [Source], places: [Place]) -> List<Contribution> {
     result.size == places.size and Source.read_contribution never failed
   }
 
+  // Each part is what was read from its own place, in that place's source.
+  claim if succeeds {
+    every at, place in places {
+      any Source.read_contribution(_, asked) returned found {
+        asked == place and identical(found, result[at])
+      }
+    }
+  }
+
+  claim before Source.read_contribution(author, place) { author.name == sources[place.source].name }
+
   var contributions = List<Contribution>(), reasons = List<Text>()
   for place in places {
     contributions.push(sources[place.source].read_contribution(place)) catch e {
