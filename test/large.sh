@@ -31,3 +31,12 @@ END
 cmp kim/huge/1.in merged/huge/01.in
 cmp lee/many/output2000.txt merged/many/3000.out
 grep -qx 'group g200 1: @g199 1991..2000 2991..3000' merged/many/groups.txt
+
+# Inputs that only differ after 300 MB are two tests. The files are sparse.
+mkdir -p park/tail
+for n in 1 2; do
+  truncate -s 300M "park/tail/$n.in"
+  echo "$n" >> "park/tail/$n.in"
+  echo 1 > "park/tail/$n.out"
+done
+[ "$("$PROGRAM" park)" = 'tail: can be merged, 2 tests from 2, 0 examples, 0 groups' ]
