@@ -2,10 +2,13 @@
 
 ## Open questions about the spec
 1. **Does "moves" mean that the authors' folders are emptied?** We copy, and never change a source, so a merge can be looked over and done again. Removing the sources is left to the operator.
-2. **Are two authors' groups of the same name one group?** We say yes. It covers what it covered for any of them, and nothing more. So one author's "large includes small" doesn't pull another author's small tests into large.
+2. **Are two authors' groups of the same name one group?** We say yes. It covers what it covered for any of them, and nothing more. So one author's "large includes small" doesn't pull another author's small tests into large. Groups of different names all stay, so if two authors each share out 100 points under their own names, the problem is worth 200, and nothing says so.
 3. **What if one author publishes an input that another hides?** We keep it hidden and say so, and the merge goes on. The site then has one example fewer.
 4. **Is a missing line ending on the last line a difference in line endings?** We say yes, so `1 2` and `1 2\n` are one input. A test that's meant to try a missing final newline needs different data from the others.
 5. **Which formats does the site use?** The spec gives none. The folder layout, groups.txt and renumbering.csv are our own.
+6. **Should lee/sum.zip stop the problem sum?** We say no. It's named as being in no problem's folder and the exit code is 1, but sum is saved without it. So an example stays public even if the archive hides that input. The alternative is to stop the problem that it's named after, or every problem.
+7. **Can a test's files have the names of code or documents?** We say no. in/3.html with out/3.html, or in/license.txt with out/license.txt, is left out and named in the report, and the exit code is 0. Stopping at such pairs would also stop at input.tex with output.tex in a statement.
+8. **Should a `*` match by words, or letter for letter as in a shell?** We say by words, since authors spell names in many ways. So `examples: sample_*` also publishes sample2 and sample-big, which a shell wouldn't match.
 
 ## Rules that must always hold
 1. Each scoring group covers exactly the same distinct inputs as before.

@@ -6,7 +6,7 @@ Merges several authors' contest tests into one numbered set for each problem. It
     out/merge-tests kim lee                # only checks and reports
     out/merge-tests --out merged kim lee   # saves merged/PROBLEM/ too
 
-It exits with 0 if everything was merged, with 1 if a problem was stopped or a file was in no problem's folder, and with 2 if it couldn't start. It never changes the authors' folders or an earlier merge, so after mending a stopped problem, run the same command again.
+It exits with 0 if everything was merged, with 1 if a problem was stopped or a file was in no problem's folder, and with 2 if it couldn't start. If the report can't be written, it exits with 101, or for a closed pipe with 141, and then later problems may not have been saved. It never changes the authors' folders or an earlier merge, so after mending a stopped problem, run the same command again.
 
 ## An example
 Each source is one author's folder, with a folder for each problem.
@@ -54,7 +54,7 @@ examples: 1 sample/*            # These are public. Every other test is hidden.
 group small 30: 1..5 edge_1..3  # a name, its points if you wish, and its tests
 group large 70: @small big_*    # @ includes another group in this file
 ```
-The file is optional, and `*` alone is every test. Authors' groups of the same name become one. If an inclusion would now bring in tests that the group didn't cover, the tests that it stood for are listed in its place. A test stays public only if every author who has it made it public.
+The file is optional, and `*` alone is every test. Separators don't matter in a pattern either, so `big_*` also matches big1 and big-2. Authors' groups of the same name become one. If an inclusion would now bring in tests that the group didn't cover, the tests that it stood for are listed in its place. A test stays public only if every author who has it made it public.
 
 ## What's proved, and what's tested
 The proofs start from each author's tests and groups as they were read, and end at the list of files that's handed over to be saved. Files count as equal if their lines have the same SHA-256.
@@ -65,15 +65,15 @@ The proofs start from each author's tests and groups as they were read, and end 
 - Every test of every author leads to a new one that has the same input and the same answer, and no input is there twice.
 - The examples are exactly the inputs that no author hid.
 - In the list of files, NN.in and NN.out are the input and the answer of one old test, and no name is used twice. The table has a row for every old test, with the number that has its input and its answer, and whether that's public.
-- Only that list is handed over to be saved, and nothing is if an author's part couldn't be read or the merge was refused.
-- Pairing puts every file that it's given in a pair or among those left out, or else refuses. A pair's files were read as the input and the answer of one name. How a name is read is only tested.
-- The disk is only changed by the code that saves, and only after the check that `--out` and the sources are apart. That check itself is only tested.
+- Only that list is handed over to be saved, or compared with an earlier merge. It's made from a reading of each folder that was found for the problem, and nothing is saved if an author's part couldn't be read or the merge was refused.
+- Pairing puts every file that it's given in a pair or among those left out, or else refuses. It only leaves out what was read as code or a document. A pair's files were read as the input and the answer of one name. How a name is read, and that a good folder isn't refused, are only tested.
+- The disk is only changed by the code that saves, and only after the check for overlap has passed for that `--out` and all the sources. That check itself is only tested.
 
 **Checked on every run:** the new groups.txt reads back as what was meant, by the program's own reader. Each file still has the same lines when it's copied. An author's groups.txt, and the names, sizes and times of the files, are the same before and after the tests are read. The runtime lets the program write only below `--out`.
 
 **Only tested:**
 - Reading: finding the problems and their files, passing over clutter, naming habits, line endings, and groups.txt, which decides what an author made public. Some 200 odd names are tried, to see that each file is in the table, is named in the report or is clutter. Unreadable files are tried too, and a failure at each read.
-- Saving: copying the listed files, and recognizing an earlier merge. Simulations check that a problem's folder is whole or absent after a kill, a power cut or a failing disk, and try two runs at once and an author's edit during a run.
+- Saving: copying the listed files, and recognizing an earlier merge. Simulations check that a problem's folder is whole or absent after a kill, a power cut or a failing disk, and try two runs at once, and an author who edits, moves or adds files during a run.
 - The report, the exit code, and that one problem's stop leaves the others alone.
 - Whole runs are compared with a plain model, which draws two problems from three authors, with contradictions, points, subfolders, seven naming habits, ranges, `*` and tests named by their files.
-- Scripts try links, pipes, 4,000 tests and a 100 MB input on a real disk.
+- Scripts try links, pipes, 4,000 tests and inputs of up to 300 MB on a real disk.
