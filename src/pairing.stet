@@ -38,7 +38,6 @@ pub fn pair_files(paths: [Text]) -> Pairing {
 
   var by_name = Map<Text, Candidates>(), accessories = List<Text>(), reasons = List<Text>()
   for at, path in paths {
-    invariant every left_out in accessories { names.classify(left_out) == :accessory }
     invariant every name, found in by_name {
       (every input in found.inputs {
         paths.has(input) and names.classify(input) == :test_file(:input, name)

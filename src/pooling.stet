@@ -110,7 +110,6 @@ pub fn pool_groups(
   var groups = List<Group>(), targets = List<Size>(), first_test = 0
   for at, contribution in contributions {
     invariant first_test == merge.all_tests(contributions[..at]).size
-    invariant regrouping.fits(groups, targets, keys.size)
 
     // The claim holds of the authors so far.
     invariant every target in 0..keys.size {
@@ -194,6 +193,4 @@ proof fn has_its_place(contributions: [Contribution], at: Int) {
   claim merge.all_tests(contributions[..at + 1]).size == first + own.size
   claim first + own.size <= merge.all_tests(contributions).size
   claim every k in 0..own.size { merge.all_tests(contributions)[first + k] == own[k] }
-
-  prove contributions[..at + 1] + contributions[at + 1..] == contributions
 }

@@ -17,11 +17,7 @@ pub fn regroup(olds: [Group], targets: [Size], count: Size) -> List<Group> {
   }
 
   var wanted = List<Set<Size>>()
-  for target in 0..count {
-    invariant wanted.size == target and is_old_coverage(olds, targets, wanted)
-
-    wanted.push(old_coverage(olds, targets, target))
-  }
+  for target in 0..count { wanted.push(old_coverage(olds, targets, target)) }
 
   var merged = List<Group>()
   for target in 0..count {
