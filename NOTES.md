@@ -1,14 +1,7 @@
 # Notes
 
 ## Open questions about the spec
-1. **Does "moves" mean that the authors' folders are emptied?** We copy, and never change a source, so a merge can be looked over and done again. Removing the sources is left to the operator.
-2. **Are two authors' groups of the same name one group?** We say yes. It covers what it covered for any of them, and nothing more. So one author's "large includes small" doesn't pull another author's small tests into large. Groups of different names all stay, so if two authors each share out 100 points under their own names, the problem is worth 200, and nothing says so.
-3. **What if one author publishes an input that another hides?** We keep it hidden and say so, and the merge goes on. The site then has one example fewer.
-4. **Is a missing line ending on the last line a difference in line endings?** We say yes, so `1 2` and `1 2\n` are one input. A test that's meant to try a missing final newline needs different data from the others.
-5. **Which formats does the site use?** The spec gives none. The folder layout, groups.txt and renumbering.csv are our own.
-6. **Should lee/sum.zip stop the problem sum?** We say no. It's named as being in no problem's folder and the exit code is 1, but sum is saved without it. So an example stays public even if the archive hides that input. The alternative is to stop the problem that it's named after, or every problem.
-7. **Can a test's files have the names of code or documents?** We say no. in/3.html with out/3.html, or in/license.txt with out/license.txt, is left out and named in the report, and the exit code is 0. Stopping at such pairs would also stop at input.tex with output.tex in a statement.
-8. **Should a `*` match by words, or letter for letter as in a shell?** We say by words, since authors spell names in many ways. So `examples: sample_*` also publishes sample2 and sample-big, which a shell wouldn't match.
+None.
 
 ## Rules that must always hold
 1. Each scoring group covers exactly the same distinct inputs as before.
@@ -17,18 +10,24 @@
 4. A hidden test never becomes a public example.
 5. No test is lost, no input is there twice, and the table leads from every old test to the new one with its input.
 6. A problem's merged folder appears whole or not at all, whatever fails.
-7. The authors' folders and earlier merges are never changed.
+7. The authors' folders and earlier merges are never changed. Tests are copied, and removing the sources is left to the operator.
+8. Nothing is saved for a problem that an unread file is named after, or whose input and answer folders have a pair of files that would be left out as code or documents. The other problems go on.
+9. "Already merged" is only said of a folder with the same tests, groups, examples and table.
 
 ## Other rules
-- LF, CR LF and a lone CR are all line endings, in answers too. Trailing spaces, blank lines and a byte-order mark are real differences.
+- The folder layout, groups.txt and renumbering.csv are our own formats, as README.md gives them.
+- LF, CR LF and a lone CR are all line endings, in answers too, and the last line may lack one, so `1 2` and `1 2\n` are one input. Trailing spaces, blank lines and a byte-order mark are real differences.
 - A problem is matched by its folder's exact name, apart from how Hangul is composed. A group's name also ignores case, and keeps its first spelling.
+- Authors' groups of one name are one group, which covers what it covered for any of them and nothing more. So one author's "large includes small" doesn't pull another's small tests into large.
+- Groups of different names all stay. If some are worth more than 0 points, and no one groups.txt defines all of those, with or without points, the problem's last note gives their exact total. That changes neither the saved files nor the exit code.
 - Points are whole numbers. Authors who give a group different points stop the problem, and one may leave them to the others.
+- If one author publishes an input that another hides, it stays hidden, the report says so, and the merge goes on.
 - A folder's name, such as sample/, never makes a test public. Only an `examples:` line does.
 - Being an example and being in a group are separate, so a test that becomes hidden stays in its groups.
 - A hidden test that's in no group is kept. If the problem has groups, the report names it.
 - groups.txt has to be UTF-8. A name, a range or a `*` pattern in it that misses a test stops the problem, and so does a group that's defined twice.
 - A word in groups.txt can't start or end with `-`, or end with `/`, since `-2` or `sample/` could be meant to leave a test out or to name a folder. The file -2.in is the test `2`.
-- A `*` stands for whole words, so it has to follow `/`, or a word and then `_`, `-` or `.`. `big_*` matches big1 and big_2, but not big or bigger1. One that fits a test's file but not its name, as `big.*` does big.in, stops the problem. `big/*` is every test that has a file in that folder or below it.
+- A `*` stands for whole words, so it has to follow `/`, or a word and then `_`, `-` or `.`. `big_*` matches big1 and big_2, but not big or bigger1, and `examples: sample_*` also publishes sample2, which a shell wouldn't match. One that fits a test's file but not its name, as `big.*` does big.in, stops the problem. `big/*` is every test that has a file in that folder or below it.
 - In groups.txt, a test may also go by the name of a file that it really has, where `.txt`, `.dat` and a folder such as in/ may be left out. A word that could mean two tests, as `all.in` does beside all_in.in, stops the problem. A lone input.txt at the top of a problem's folder is the test `test`.
 - Two inputs or two answers for one name, such as 1.in and 01.in, stop the problem. So does a name that says both, such as in/out1.txt, and a problem with no tests. But an extension such as .out outweighs the rest of a name.
 - A .txt or .dat file that could be either code or a test's file, such as in/max.h.txt, stops the problem.
