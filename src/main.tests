@@ -102,6 +102,75 @@ test "clutter is passed over, and other files are named" with scenarios {
   })
 }
 
+fn with_files(files: [(Str, Str)], scene: fn()) {
+  scenarios.run(main, autostart: false, () => {
+    for (path, text) in files { write_file(path, text) }
+    scene()
+  })
+}
+
+const sum_and_max = [
+  ("kim/sum/1.in", "1 2\n"),
+  ("kim/sum/1.out", "3\n"),
+  ("kim/sum/groups.txt", "examples: 1\n"),
+  ("kim/max/1.in", "4 9\n"),
+  ("kim/max/1.out", "9\n"),
+]
+
+const one_test = "1 test from 1, 0 examples, 0 groups\n"
+
+test "an archive stops its problem until it's unpacked" with scenarios {
+  with_files(sum_and_max, () => {
+    write_file("lee/sum.zip", "PK")
+    expect run_command("--out merged kim lee") == CommandResult {
+      exit_code: 1,
+      stdout: "max: merged, {one_test}",
+      stderr: """
+        lee/sum.zip is left out, since it's in no problem's folder
+        sum: stopped
+          lee/sum.zip may have tests for this problem: unpack it or move it away
+
+        """,
+    }
+
+    expect names_in("merged") == ["max"]
+
+    write_file("unpacked/sum/1.in", "1 2\n")
+    write_file("unpacked/sum/1.out", "3\n")
+    expect run_command("--out merged kim unpacked") == CommandResult {
+      stdout: """
+        max: already merged, 1 test from 1, 0 examples, 0 groups
+        sum: merged, 1 test from 2, 0 examples, 0 groups
+          kim/sum/1.in is no longer an example, since unpacked/sum/1.in is the same and is hidden
+
+        """,
+    }
+  })
+}
+
+test "an archive stops its problem beside a folder too, and without --out" with scenarios {
+  with_files(sum_and_max, () => {
+    write_file("lee/sum/1.in", "5 5\n")
+    write_file("lee/sum/1.out", "10\n")
+    for name in ["SUM_tests.tar.gz", "maximum.zip", "tests.zip", "max.pdf"] {
+      write_file("lee/{name}", "x")
+    }
+
+    expect run_command("kim lee") == CommandResult {
+      exit_code: 1,
+      stdout: "max: can be merged, {one_test}",
+      stderr: """
+        lee/SUM_tests.tar.gz is left out, since it's in no problem's folder
+        lee/maximum.zip is left out, since it's in no problem's folder
+        lee/tests.zip is left out, since it's in no problem's folder
+        sum: stopped
+          lee/SUM_tests.tar.gz may have tests for this problem: unpack it or move it away
+
+        """,
+    }
+  })
+}
+
 // Clutter as NOTES.md defines it. This mustn't call the program's own test.
 fn may_be_ignored(path: Str) -> Bool {
   "/{path}".contains("/.") or "/{path}/".contains("/__MACOSX/")
