@@ -171,6 +171,89 @@ test "an archive stops its problem beside a folder too, and without --out" with 
   })
 }
 
+// The rule in README.md. This mustn't call the program's own test.
+fn is_named_after(file: Str, problem: Str) -> Bool {
+  (whole, start) = (unicode.nfd(unicode.upper(file)), unicode.nfd(unicode.upper(problem)))
+  whole == start or [".", "_", "-", " "].any(mark => whole.starts_with(start + mark))
+}
+
+// Kim has a good folder for each problem, and Lee only has files that may hold tests.
+fn expect_stops_by_name(problems: [Text], files: [Text]) {
+  for problem in problems {
+    for ending in ["in", "out"] { write_file("kim/{problem}/1.{ending}", "1") }
+  }
+
+  for file in files { write_file("lee/{file}", "PK") }
+  result = run_command("-o out {each("kim lee", "lee kim")}")
+
+  var merged = List<Text>()
+  var stderr = files.sorted()
+    .map(file => {
+      "lee/{file} is left out, since it's in no problem's folder\n"
+    })
+    .join("")
+  for problem in problems.map(name => unicode.nfc(name)).sorted() {
+    unread = files.sorted().filter(file => is_named_after(file, problem))
+    if unread.is_empty() { merged.push(problem) } else { stderr.add("{problem}: stopped\n") }
+    for file in unread {
+      stderr.add("  lee/{file} may have tests for this problem: unpack it or move it away\n")
+    }
+  }
+
+  stdout = merged.map(problem => "{problem}: merged, {one_test}").join("")
+  expect result == CommandResult { exit_code: 1, stdout, stderr }
+  expect names_in("out") == merged
+}
+
+type Spelling = lower | upper | from_a_mac
+
+fn Spelling.of(self, name: Str) -> Text {
+  match self {
+    :lower => unicode.lower(name)
+    :upper => unicode.upper(name)
+    :from_a_mac => unicode.nfd(name)
+  }
+}
+
+// Some of these are the starts of others.
+fn similar_problems() -> List<Text> {
+  ["su", "sum", "SUM", "sum2", "sum_big", "sum.2", "a b", "세", "셈", unicode.nfd("합"), "ΟΔΟΣ"]
+}
+
+type Similar = Int where 0 <= it < 11
+
+table Tail  | text: Str {
+  nothing   | ""
+  archive   | ".zip"
+  input     | ".in"
+  number    | "2.7z"
+  word      | "_big.tar.gz"
+  dash      | "-"
+  duplicate | " (1).zip"
+}
+
+test "unread files stop just the problems that they're named after" (
+  first: (Similar, Spelling, Tail),
+  others: List<(Similar, Spelling, Tail)>,
+) with scenarios {
+  set_time_limit(120s)
+  problems = similar_problems()
+  var files = Set<Text>()
+  for (at, spelling, tail) in [first] + others { files.add(spelling.of(problems[at]) + tail.text) }
+  scenarios.run(main, autostart: false, () => expect_stops_by_name(problems, files.keys()))
+}
+
+test "only four marks can follow a problem's name in such a file's" with scenarios {
+  set_time_limit(120s)
+  codes = List.filled_by(95, at => u8(32 + at)).filter(code => code != '/')
+  scenarios.run(main, autostart: false, () => {
+    expect_stops_by_name(
+      codes.map(code => "p{code}x"),
+      codes.map(code => "p{code}x{Char(code)}y.zip"),
+    )
+  })
+}
+
 // Clutter as NOTES.md defines it. This mustn't call the program's own test.
 fn may_be_ignored(path: Str) -> Bool {
   "/{path}".contains("/.") or "/{path}/".contains("/__MACOSX/")

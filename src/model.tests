@@ -60,6 +60,7 @@ data Author {
   inclusions: Few<(GroupName, GroupName)>,
   scored: Few<GroupName>,
   points: Draw,
+  packing: Draw,  // With a slip, the author also sends an archive.
   style: Style,
   uses_capitals: Bool,
   starts_with_large: Bool,
@@ -145,6 +146,7 @@ fn heading(name: Str, points: Int?) -> Text { "group {name}{points.map(n => " {n
 
 fn Author.write(self, folder: Str) {
   write_file("{folder}/.keep", "")
+  write_file("{folder}.{if is_slip(@packing) { "zip" } else { "pdf" }}", "")
   for written in @written() {
     write_file("{folder}/{written.input_path}", written.case.input_text())
     write_file("{folder}/{written.answer_path}", written.case.answer_text())
@@ -241,7 +243,13 @@ pub fn Problem.write(self, name: Str) {
 }
 
 // What the report has to say, if the problem is stopped.
-fn Problem.reasons_to_stop(self) -> List<Text> {
+fn Problem.reasons_to_stop(self, name: Str) -> List<Text> {
+  var left_out = List<Text>()
+  for (source, author) in @authors() {
+    if is_slip(author.packing) { left_out.push("  {source}/{name}.zip may have tests") }
+  }
+
+  if not left_out.is_empty() { return left_out }
   if @cases().is_empty() { return ["there are no tests"] }
   if @cases()
       .any(a => @cases().any(b => a.input == b.input and is_slip(a.answer) != is_slip(b.answer))) {
@@ -255,7 +263,7 @@ fn Problem.reasons_to_stop(self) -> List<Text> {
 
 // For a run that merged the sources kim, lee and park into out. Returns whether it's merged.
 pub fn Problem.expect_outcome(self, name: Str, result: CommandResult) -> Bool {
-  reasons = @reasons_to_stop()
+  reasons = @reasons_to_stop(name)
   is_merged = reasons.is_empty()
   expect result.stderr.lines().has("{name}: stopped") != is_merged
   expect result.stdout.lines().any(line => line.starts_with("{name}: merged")) == is_merged
