@@ -33,6 +33,7 @@ None.
 - A .txt or .dat file that could be either code or a test's file, such as in/max.h.txt, stops the problem.
 - A link, a pipe or a file that can't be read stops its problem. A source that can't be read stops the whole run before anything is written.
 - A problem is stopped if a file's lines change between being compared and being copied, or if an author adds, moves, removes or changes any of its files while they are being read.
+- A file that's reported as being in no problem's folder stops every problem that it's named after, so sum_big.zip stops both sum and sum_big. That holds even if its author has a folder for the problem too, with or without `--out`, and even if the problem was merged before.
 - Names that start with a dot, and __MACOSX, are ignored without a word. So are source code and documents outside any problem's folder.
 - Numbers have two digits, or as many as the last one needs.
 - If the output already has a problem with the same files, it's reported as already merged. If they differ, the problem is stopped and the folder is left alone.

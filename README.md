@@ -36,6 +36,11 @@ lee/sum/input2.txt,lee/sum/output2.txt,02,hidden
 
 The tests are now merged/sum/01.in, 01.out and so on, in the order of the sources and then of their names. Each is the first copy of its input and answer, byte for byte. Only you can read the folder, since it has hidden tests. `merged` can be a source of a later merge, and if it comes first, its tests keep their numbers.
 
+## Files in no problem's folder
+Archives aren't unpacked. A file that's directly in a source is reported, with exit code 1, unless it's code or a document. It also stops every problem that it's named after, until you unpack it or move it away. That means that its name is the problem's, alone or followed by `.`, `_`, `-` or a space and then anything, ignoring case and how Hangul is composed. So sum.zip and SUM_tests.tar.gz stop sum, and summary.zip doesn't.
+
+**A file that's named after no problem, such as tests.zip, stops nothing.** The problems are saved without it, so an example stays public even if that file hides it. Run without `--out` first to see such files.
+
 ## Naming habits
 | Input | Answer | The test's name |
 |-|-|-|

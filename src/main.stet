@@ -38,6 +38,11 @@ fn run(options: Options) -> Bool {
       and identical(folders, options.sources)
   }
 
+  // Each problem is merged from all the places that were found for it.
+  claim before merge_problem(_, _, problem, places) {
+    last sources.survey returned found and found.problems.get(problem) == places
+  }
+
   if options.out is some(out) { refuse_overlap(out.path(), options.sources) }
   authors = options.sources.map(source => Source.open(source.path(), source.text()))
   survey = sources.survey(authors)
@@ -80,6 +85,11 @@ fn merge_problem(out: Output?, authors: [Source], problem: Str, places: [Place])
   // Nothing is saved for a problem that couldn't be read in full, or whose merge was stopped.
   claim before Output.save(_, _, _, _) {
     sources.read_problem returned _ and merge.merge returned _
+  }
+
+  // Nor for one that an unread file is named after, which isn't reported as merged either.
+  claim if succeeds or Output.save called {
+    every place in places { not place.is_stray }
   }
 
   // What's saved is the layout of the merge of all that was read, under the problem's own name.

@@ -140,6 +140,16 @@ pub fn fold(text: Str) -> Text { unicode.nfc(unicode.lower(text)) }
 
 const separators = ascii_set("._- ")
 
+// The folded names that a file is named after: its own, and each start of it up to a separator.
+pub fn stems(file: Str) -> List<Text> {
+  var found = List<Text>()
+  for at, byte in file.bytes {
+    if separators.has(byte) { found.push(fold(file[..at])) }
+  }
+
+  found + [fold(file)]
+}
+
 // Splits at separators and where digits start or stop, and drops a number's leading zeros.
 fn words_of(text: Str) -> List<Text> {
   var words = List<Text>()

@@ -34,26 +34,35 @@ test tidied {
 
 fn Source.shown(self, path: Str) -> Text { "{@name}/{path}" }
 
-// A problem's folder in one of the sources.
-pub data Place { source: Size, folder: Text }
+// Where one of the sources may have tests for a problem: its folder, or a stray that's named after
+// it.
+pub data Place { source: Size, name: Text, is_stray: Bool = false }
 
 // `strays` are files that may hold tests, but aren't in any problem's folder.
 pub data Survey { problems: Map<Text, List<Place>> = Map(), strays: List<Text> = [] }
 
 pub fn survey(sources: [Source]) -> Survey {
-  var found = Survey {}
+  var found = Survey {}, unread_by_stem = Map<Text, List<Place>>()
   for at, source in sources {
     for entry in source.folder.list() {
       if is_clutter(entry.name) { continue }
 
       // A link may stand for a problem's folder, so it has to stop that problem.
       if entry.stat.kind is :folder | :link {
-        place = Place { source: at, folder: entry.name }
+        place = Place { source: at, name: entry.name }
         found.problems.get_or_insert(unicode.nfc(entry.name), []).push(place)
       } else if names.classify(entry.name) is not :accessory {
         found.strays.push(source.shown(entry.name))
+        for stem in names.stems(entry.name) {
+          place = Place { source: at, name: entry.name, is_stray: true }
+          unread_by_stem.get_or_insert(stem, []).push(place)
+        }
       }
     }
+  }
+
+  for problem, edit places in found.problems {
+    if unread_by_stem.get(names.fold(problem)) is some(unread) { places.extend(unread) }
   }
 
   found
@@ -70,6 +79,11 @@ pub fn read_problem(sources: [Source], places: [Place]) -> List<Contribution> {
   // No author is left out.
   claim if succeeds {
     result.size == places.size and Source.read_contribution never failed
+  }
+
+  // Nor is a file that can't be read as a folder is, such as an archive.
+  claim if succeeds {
+    every place in places { not place.is_stray }
   }
 
   // Each part is what was read from its own place, in that place's source.
@@ -98,8 +112,14 @@ pub fn read_problem(sources: [Source], places: [Place]) -> List<Contribution> {
 }
 
 fn Source.read_contribution(self, place: Place) -> Contribution {
-  shown = @shown(place.folder)
-  folder = @folder.subfolder(place.folder)
+  claim if place.is_stray { fails }
+
+  shown = @shown(place.name)
+  if place.is_stray {
+    fail Refusal.of("{shown} may have tests for this problem: unpack it or move it away")
+  }
+
+  folder = @folder.subfolder(place.name)
   listed = entries_in(folder)
   paths = regular_files(listed) catch refusal { fail refusal.about(shown) }
   list_name = paths.first_where(path => path.equals_no_case_ascii(group_list.file_name))
@@ -148,7 +168,7 @@ fn Source.read_contribution(self, place: Place) -> Contribution {
 }
 
 fn Source.file(self, place: Place, name: Str) -> SourceFile {
-  path = "{place.folder}/{name}"
+  path = "{place.name}/{name}"
   SourceFile { source: place.source, path, shown: @shown(path) }
 }
 
