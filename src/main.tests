@@ -395,6 +395,29 @@ test "a link stops its problem" with scenarios {
   })
 }
 
+test "a link stops every problem that it's named after, unless it's named as a document"
+    with scenarios {
+  set_time_limit(120s)
+  link = each("sum", "SUM.zip", "sum_big.zip", "summary.zip", "sum.pdf", unicode.nfd("셈.7z"))
+  problems = similar_problems().map(name => unicode.nfc(name)).sorted()
+  scenarios.run(main, autostart: false, () => {
+    for problem in problems {
+      for ending in ["in", "out"] { write_file("kim/{problem}/1.{ending}", "1") }
+    }
+
+    write_file("lee/.download", "PK")
+    main_host().run_function(() => file_details.make_symlink(".download", "lee/{link}"))
+
+    result = run_command("-o out kim lee")
+    stopped = problems.filter(problem => link != "sum.pdf" and is_named_after(link, problem))
+    expect result.exit_code == 1
+    expect names_in("out") == problems.filter(problem => not stopped.has(problem))
+    for problem in stopped {
+      expect result.stderr.contains("{problem}: stopped\n  lee/{link}: it's a symbolic link")
+    }
+  })
+}
+
 test "a file or a folder that can't be read stops its problem" with scenarios {
   with_authors(() => {
     write_file("lee/sum/more/1.in", "1 2\n")
