@@ -1,7 +1,7 @@
 # Notes
 
 ## Open questions about the spec
-None.
+1. **Should a link in a source stop the problems that it's named after, as a file does?** We say yes, since links aren't followed, and lee/sum.zip may be a link to an archive that hides an example. The cost is that a link to the folder sum_big stops sum too, until it's moved away.
 
 ## Rules that must always hold
 1. Each scoring group covers exactly the same distinct inputs as before.
@@ -31,7 +31,7 @@ None.
 - In groups.txt, a test may also go by the name of a file that it really has, where `.txt`, `.dat` and a folder such as in/ may be left out. A word that could mean two tests, as `all.in` does beside all_in.in, stops the problem. A lone input.txt at the top of a problem's folder is the test `test`.
 - Two inputs or two answers for one name, such as 1.in and 01.in, stop the problem. So does a name that says both, such as in/out1.txt, and a problem with no tests. But an extension such as .out outweighs the rest of a name.
 - A .txt or .dat file that could be either code or a test's file, such as in/max.h.txt, stops the problem.
-- A link, a pipe or a file that can't be read stops its problem. A source that can't be read stops the whole run before anything is written.
+- A link, a pipe or a file that can't be read stops its problem. A link that's directly in a source also stops every problem that it's named after, unless it has the name of code or a document. A source that can't be read stops the whole run before anything is written.
 - A problem is stopped if a file's lines change between being compared and being copied, or if an author adds, moves, removes or changes any of its files while they are being read.
 - A file that's reported as being in no problem's folder stops every problem that it's named after, so sum_big.zip stops both sum and sum_big. That holds even if its author has a folder for the problem too, with or without `--out`, and even if the problem was merged before.
 - Names that start with a dot, and __MACOSX, are ignored without a word. So are source code and documents outside any problem's folder.

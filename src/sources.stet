@@ -34,9 +34,8 @@ test tidied {
 
 fn Source.shown(self, path: Str) -> Text { "{@name}/{path}" }
 
-// Where one of the sources may have tests for a problem: its folder, or a stray that's named after
-// it.
-pub data Place { source: Size, name: Text, is_stray: Bool = false }
+// What a source has for a problem: its folder, or a stray or a link that's named after it.
+pub data Place { source: Size, name: Text, is_stray: Bool }
 
 // `strays` are files that may hold tests, but aren't in any problem's folder.
 pub data Survey { problems: Map<Text, List<Place>> = Map(), strays: List<Text> = [] }
@@ -47,22 +46,23 @@ pub fn survey(sources: [Source]) -> Survey {
     for entry in source.folder.list() {
       if is_clutter(entry.name) { continue }
 
-      // A link may stand for a problem's folder, so it has to stop that problem.
-      if entry.stat.kind is :folder | :link {
-        place = Place { source: at, name: entry.name }
+      // A link may stand for a problem's folder or for an archive, so it's taken for both.
+      is_stray = entry.stat.kind is not :folder | :link
+      place = Place { source: at, name: entry.name, is_stray }
+      if not is_stray {
         found.problems.get_or_insert(unicode.nfc(entry.name), []).push(place)
-      } else if names.classify(entry.name) is not :accessory {
-        found.strays.push(source.shown(entry.name))
-        for stem in names.stems(entry.name) {
-          place = Place { source: at, name: entry.name, is_stray: true }
-          unread_by_stem.get_or_insert(stem, []).push(place)
-        }
       }
+
+      if entry.stat.kind is :folder or names.classify(entry.name) is :accessory { continue }
+
+      if is_stray { found.strays.push(source.shown(entry.name)) }
+      for stem in names.stems(entry.name) { unread_by_stem.get_or_insert(stem, []).push(place) }
     }
   }
 
   for problem, edit places in found.problems {
-    if unread_by_stem.get(names.fold(problem)) is some(unread) { places.extend(unread) }
+    unread = unread_by_stem.get(names.fold(problem)) else continue
+    places.append(unread.filter(place => not places.has(place)))
   }
 
   found
