@@ -254,6 +254,50 @@ test "only four marks can follow a problem's name in such a file's" with scenari
   })
 }
 
+test "an input and an answer that are named as documents stop their problem" with scenarios {
+  files = [
+    ("kim/max/1.in", "4 9\n"),
+    ("kim/max/1.out", "9\n"),
+    ("kim/tags/in/1.txt", "a\n"),
+    ("kim/tags/out/1.txt", "0\n"),
+    ("kim/tags/in/3.html", "<b>\n"),
+    ("kim/tags/out/3.html", "1\n"),
+    ("kim/tags/groups.txt", "group all 100: *\n"),
+    ("kim/words/secret/입력/1.txt", "a\n"),
+    ("kim/words/secret/정답/1.txt", "1\n"),
+    ("kim/words/secret/입력/License.txt", "a b\n"),
+    ("kim/words/secret/정답/license.txt", "2\n"),
+  ]
+  with_files(files, () => {
+    expect run_command("--out merged kim") == CommandResult {
+      exit_code: 1,
+      stdout: "max: merged, {one_test}",
+      stderr: """
+        tags: stopped
+          kim/tags: in/3.html and out/3.html may be a test, but are named as code or documents: rename them or move them away
+        words: stopped
+          kim/words: secret/입력/License.txt and secret/정답/license.txt may be a test, but are named as code or documents: rename them or move them away
+
+        """,
+    }
+
+    expect names_in("merged") == ["max"]
+  })
+}
+
+test "other code and documents are left out, even in those folders" with scenarios {
+  with_files([("kim/tags/in/1.txt", "a\n"), ("kim/tags/out/1.txt", "0\n")], () => {
+    paths = [
+      "in/desktop.ini", "in/gen.py", "out/desktop.ini", "out/solve.py", "statement/input.tex",
+      "statement/output.tex",
+    ]
+    for path in paths { write_file("kim/tags/{path}", "x") }
+    note = "  kim/tags: left out, as no part of a test: {paths.join(", ")}\n"
+    expect run_command("--out merged kim")
+      == CommandResult { stdout: "tags: merged, {one_test}{note}" }
+  })
+}
+
 // Clutter as NOTES.md defines it. This mustn't call the program's own test.
 fn may_be_ignored(path: Str) -> Bool {
   "/{path}".contains("/.") or "/{path}/".contains("/__MACOSX/")
