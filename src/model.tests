@@ -60,7 +60,8 @@ data Author {
   inclusions: Few<(GroupName, GroupName)>,
   scored: Few<GroupName>,
   points: Draw,
-  packing: Draw,  // With a slip, the author also sends an archive.
+  packing: Draw,    // With a slip, the author also sends an archive.
+  documents: Draw,  // With a slip, the documents in the folders in/ and out/ have one name.
   style: Style,
   uses_capitals: Bool,
   starts_with_large: Bool,
@@ -147,6 +148,8 @@ fn heading(name: Str, points: Int?) -> Text { "group {name}{points.map(n => " {n
 fn Author.write(self, folder: Str) {
   write_file("{folder}/.keep", "")
   write_file("{folder}.{if is_slip(@packing) { "zip" } else { "pdf" }}", "")
+  write_file("{folder}/in/3.html", "")
+  write_file("{folder}/out/{if is_slip(@documents) { 3 } else { 4 }}.html", "")
   for written in @written() {
     write_file("{folder}/{written.input_path}", written.case.input_text())
     write_file("{folder}/{written.answer_path}", written.case.answer_text())
@@ -247,6 +250,7 @@ fn Problem.reasons_to_stop(self, name: Str) -> List<Text> {
   var left_out = List<Text>()
   for (source, author) in @authors() {
     if is_slip(author.packing) { left_out.push("  {source}/{name}.zip may have tests") }
+    if is_slip(author.documents) { left_out.push("  {source}/{name}: in/3.html and out/3.html") }
   }
 
   if not left_out.is_empty() { return left_out }

@@ -46,3 +46,98 @@ test "each input gets its own answer, in any order of files" (habits: List<Habit
 
   if paths.pop() is not none { expect pair_files(paths) fails Refusal { .. } }
 }
+
+// `word` is the same for the spellings of one name, and `means` says what the folder holds.
+table Folder | spelling: Str | word: Str                                   | means: Str {
+  short      | "in"          | "in"                                        | "input"
+  capitals   | "IN"          | "in"                                        | "input"
+  korean     | "입력"        | "입력"                                      | "input"
+  from_a_mac | "\u{110b}\u{1175}\u{11b8}\u{1105}\u{1167}\u{11a8}" | "입력" | "input"
+  answers    | "out"         | "out"                                       | "answer"
+  expected   | "정답"        | "정답"                                      | "answer"
+  plain      | "sub1"        | "sub1"                                      | ""
+  capital    | "Sub1"        | "sub1"                                      | ""
+  padded     | "sub01"       | "sub01"                                     | ""
+}
+
+// Only those with a `word` can be part of a test.
+table Document | spelling: Str | word: Str {
+  page         | "3.html"      | "3.html"
+  loud_page    | "3.HTML"      | "3.html"
+  padded_page  | "03.html"     | "03.html"
+  license      | "License.txt" | "license.txt"
+  settings     | "Desktop.ini" | ""
+  thumbnails   | "Thumbs.db"   | ""
+}
+
+type Folders = List<Folder> where it.size <= 3
+data Located { folders: Folders, document: Document }
+
+fn Located.path(self) -> Text {
+  @folders.map(folder => "{folder.spelling}/").join("") + @document.spelling
+}
+
+fn Located.may_pair_with(self, other: Located) -> Bool {
+  if @document.word == "" or @document.word != other.document.word { return false }
+  if @folders.size != other.folders.size { return false }
+
+  var differences = List<Text>()
+  for at, folder in @folders {
+    if folder.word != other.folders[at].word {
+      differences.push("{folder.means} {other.folders[at].means}")
+    }
+  }
+
+  not differences.is_empty() and differences.all(both => both is "input answer" | "answer input")
+}
+
+// Either all are left out, or the reasons name just those that may be one half of a test.
+fn expect_no_test_left_out(files: [Located]) {
+  paths = Set.of(files.map(file => file.path())).keys()
+  halves = files.filter(a => files.any(b => a.may_pair_with(b))).map(file => file.path())
+  paired = pair_files(paths) catch refusal {
+    named = refusal.reasons.flat_map(reason => paths.filter(path => reason.words().has(path)))
+    expect named.size == 2 * refusal.reasons.size and Set.of(named) == Set.of(halves)
+    return
+  }
+
+  expect halves.is_empty() and paired.accessories == paths
+}
+
+fn short_paths() -> List<Folders> {
+  var all: List<Folders> = [[]]
+  for outer in Folder.all {
+    all.push([outer])
+    for inner in Folder.all { all.push([outer, inner]) }
+  }
+
+  all
+}
+
+test "no two folders' documents are left out if they may be a test" {
+  all = short_paths()
+  for first in all {
+    for second in all {
+      expect_no_test_left_out([
+        Located { folders: first, document: :page },
+        Located { folders: second, document: :loud_page },
+      ])
+    }
+  }
+}
+
+test "nor are any among many" (folders: List<Folders>, documents: List<Document>) {
+  var files = List<Located>()
+  for path in folders.first_items(12) {
+    for document in documents.first_items(3) { files.push(Located { folders: path, document }) }
+  }
+
+  expect_no_test_left_out(files)
+}
+
+test "nor are they in any folders that mean input and answer" {
+  input = each("in", "inp", "input", "inputs", "입력")
+  answer = each("out", "output", "outputs", "출력", "ans", "answer", "answers", "expected", "정답")
+  file = each("1.py", "a.ini", "my_thumbs.db", "readme", "problem.json", "input.tex")
+  expect pair_files(["{input}/{file}", "{answer}/{file}"]) fails Refusal { .. }
+}
