@@ -31,6 +31,7 @@
 - In groups.txt, a test may also go by the name of a file that it really has, where `.txt`, `.dat` and a folder such as in/ may be left out. A word that could mean two tests, as `all.in` does beside all_in.in, stops the problem. A lone input.txt at the top of a problem's folder is the test `test`.
 - Two inputs or two answers for one name, such as 1.in and 01.in, stop the problem. So does a name that says both, such as in/out1.txt, and a problem with no tests. But an extension such as .out outweighs the rest of a name.
 - A .txt or .dat file that could be either code or a test's file, such as in/max.h.txt, stops the problem.
+- Two files that would be left out as code or documents stop their problem if their paths differ only where one has an input folder and the other an answer folder. That may be at several places, as with in/in/3.html and out/out/3.html. Leading zeros and separators count here.
 - A link, a pipe or a file that can't be read stops its problem. A link that's directly in a source also stops every problem that it's named after, unless it has the name of code or a document. A source that can't be read stops the whole run before anything is written.
 - A problem is stopped if a file's lines change between being compared and being copied, or if an author adds, moves, removes or changes any of its files while they are being read.
 - A file that's reported as being in no problem's folder stops every problem that it's named after, so sum_big.zip stops both sum and sum_big. That holds even if its author has a folder for the problem too, with or without `--out`, and even if the problem was merged before.

@@ -53,6 +53,10 @@ Archives aren't unpacked. A file that's directly in a source is reported, with e
 
 Case, leading zeros and the choice of `.`, `_`, `-` or a space don't matter. Source code and documents are left out and named in the report. Any other file that doesn't pair up stops its problem.
 
+Two files that would be left out stop their problem too, if one has a folder that means input where the other has one that means answer, and their paths are otherwise the same, ignoring case and how Hangul is composed. So in/3.html with out/3.html stops it, as does in/license.txt with out/license.txt. desktop.ini and Thumbs.db never count.
+
+**All other code and documents are left out, with exit code 0, even if they were meant as a test.** That includes input.tex beside output.tex, and in/3.html beside out/3.md, so read the report's list of what was left out.
+
 ## groups.txt
 ```text
 examples: 1 sample/*            # These are public. Every other test is hidden.

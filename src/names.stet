@@ -85,6 +85,43 @@ fn without_role_prefix(take words: List<Text>) -> List<Text> {
   words
 }
 
+// A folded path, with the folders that mean input or answer taken out. `rest` keeps their slashes.
+pub type Outline { pub readonly rest: Text, role_folders: List<(Text, Role)> }
+
+// It's none for the files that Windows leaves in any folder, which are never a test's.
+pub fn outline(path: Str) -> Outline? {
+  folded = fold(path)
+  var folders = folded.split('/').list()
+  file = folders.pop() else panic("a split has at least one part")
+  if file is "desktop.ini" | "thumbs.db" { return none }
+
+  var found = Outline { rest: "", role_folders: [] }
+  for folder in folders {
+    match role_of_word(folder) {
+      some(role) => found.role_folders.push((folder, role))
+      none => found.rest.add(folder)
+    }
+
+    found.rest.add("/")
+  }
+
+  found.rest.add(file)
+  found
+}
+
+// Whether the paths differ, but only where one has an input folder and the other an answer folder.
+pub fn Outline.mirrors(self, other: Outline) -> Bool {
+  claim if result { @rest == other.rest }
+
+  if @rest != other.rest or @role_folders == other.role_folders { return false }
+  for at, (folder, role) in @role_folders {
+    (other_folder, other_role) = other.role_folders[at]
+    if folder != other_folder and role == other_role { return false }
+  }
+
+  true
+}
+
 // Spells a test's name as `classify` does, so that Big_01, big.1 and big1 are all big-1.
 pub fn canonical(written: Str) -> Text { join_parts(fold(written).split('/').map(words_of)) }
 

@@ -1,5 +1,5 @@
 // Pairs the files in one author's folder for a problem into tests.
-import ./names
+import ./names { Outline }
 import ./refusal { Refusal }
 
 // The paths are relative to the folder.
@@ -22,6 +22,13 @@ pub fn pair_files(paths: [Text]) -> Pairing {
   // Only code and documents are left out.
   claim if succeeds {
     every path in result.accessories { names.classify(path) == :accessory }
+  }
+
+  // No two of those may be a test.
+  claim if succeeds {
+    every a in result.accessories {
+      every b in result.accessories { not may_be_a_test(a, b) }
+    }
   }
 
   // A pair's files were given, and are the input and the answer of one name.
@@ -87,6 +94,41 @@ pub fn pair_files(paths: [Text]) -> Pairing {
     }
   }
 
+  reasons.append(describe_mirrored(accessories))
   if not reasons.is_empty() { fail Refusal { reasons } }
   Pairing { pairs, accessories }
+}
+
+spec fn may_be_a_test(a: Str, b: Str) -> Bool {
+  names.outline(a) is some(first) and names.outline(b) is some(second) and first.mirrors(second)
+}
+
+data Accessory { path: Text, outline: Outline }
+
+// Leaving out both in/3.html and out/3.html would lose a test, with no file left over to show it.
+fn describe_mirrored(paths: [Text]) -> List<Text> {
+  claim result.is_empty() == every a in paths {
+    every b in paths { not may_be_a_test(a, b) }
+  }
+
+  files = paths.filter_map(path => Accessory { path, outline: try names.outline(path) })
+  reasons = with_mirrors(files).map(((path, other)) => {
+    both = [path[..], other[..]].sorted().join(" and ")
+    "{both} may be a test, but are named as code or documents: rename them or move them away"
+  })
+
+  Set.of(reasons).keys()
+}
+
+// The path of each file that mirrors another, with that of the first such.
+fn with_mirrors(files: [Accessory]) -> List<(Text, Text)> {
+  claim result.is_empty() == every a in files {
+    every b in files { not a.outline.mirrors(b.outline) }
+  }
+
+  alike = files.group_by(file => file.outline.rest)
+  files.filter_map(file => {
+    other = try alike[file.outline.rest].first_where(peer => file.outline.mirrors(peer.outline))
+    (file.path, other.path)
+  })
 }
