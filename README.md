@@ -65,6 +65,8 @@ group large 70: @small big_*    # @ includes another group in this file
 ```
 The file is optional, and `*` alone is every test. Separators don't matter in a pattern either, so `big_*` also matches big1 and big-2. Authors' groups of the same name become one. If an inclusion would now bring in tests that the group didn't cover, the tests that it stood for are listed in its place. A test stays public only if every author who has it made it public.
 
+Groups of different names all stay, even subtask1 and subtask01. If no one author's groups.txt defines all those that are worth more than 0 points, the problem is still merged, and its last note gives the total: `the groups are worth 200 points in all, and no author has them all`.
+
 ## What's proved, and what's tested
 The proofs start from each author's tests and groups as they were read, and end at the list of files that's handed over to be saved. Files count as equal if their lines have the same SHA-256.
 

@@ -20,6 +20,8 @@ pub data GroupList {
   groups: List<Group> = [],
 }
 
+pub fn Heading.worth(self) -> u64 { @points else 0 }
+
 // Two headings with the same key are about the same group.
 pub fn Heading.key(self) -> Text {
   claim result == @name_key()

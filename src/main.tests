@@ -298,6 +298,60 @@ test "other code and documents are left out, even in those folders" with scenari
   })
 }
 
+test "the last note gives a total of points that no author chose" with scenarios {
+  files = [
+    ("kim/sum/1.in", "1 2\n"),
+    ("kim/sum/1.out", "3\n"),
+    ("kim/sum/groups.txt", "group subtask1 100: 1\n"),
+    ("lee/sum/1.in", "5 5\n"),
+    ("lee/sum/1.out", "10\n"),
+    ("lee/sum/groups.txt", "group subtask01 100: 1\n"),
+    ("lee/sum/gen.py", "x"),
+  ]
+  with_files(files, () => {
+    for outcome in ["merged", "already merged"] {
+      expect run_command("--out merged kim lee") == CommandResult {
+        stdout: """
+          sum: {outcome}, 2 tests from 2, 0 examples, 2 groups
+            lee/sum: left out, as no part of a test: gen.py
+            the groups are worth 200 points in all, and no author has them all
+
+          """,
+      }
+    }
+
+    expect read_file("merged/sum/groups.txt")
+      == "examples:\ngroup subtask1 100: 01\ngroup subtask01 100: 02\n"
+  })
+}
+
+test "an author has a group even without giving its points" with scenarios {
+  files = [
+    ("kim/sum/1.in", "1 2\n"),
+    ("kim/sum/1.out", "3\n"),
+    ("kim/sum/groups.txt", "group small 30: 1\ngroup samples 0: 1\n"),
+    ("lee/sum/1.in", "5 5\n"),
+    ("lee/sum/1.out", "10\n"),
+    ("lee/sum/groups.txt", "group SMALL: 1\ngroup all 70: 1\n"),
+    ("kim/max/1.in", "4 9\n"),
+    ("kim/max/1.out", "9\n"),
+    ("kim/max/groups.txt", "group small 300: 1\ngroup large: 1\n"),
+    ("lee/max/1.in", "7 1\n"),
+    ("lee/max/1.out", "7\n"),
+    ("lee/max/groups.txt", "group large 700: 1\ngroup huge 500: 1\n"),
+  ]
+  with_files(files, () => {
+    expect run_command("kim lee") == CommandResult {
+      stdout: """
+        max: can be merged, 2 tests from 2, 0 examples, 3 groups
+          the groups are worth 1500 points in all, and no author has them all
+        sum: can be merged, 2 tests from 2, 0 examples, 3 groups
+
+        """,
+    }
+  })
+}
+
 // Clutter as NOTES.md defines it. This mustn't call the program's own test.
 fn may_be_ignored(path: Str) -> Bool {
   "/{path}".contains("/.") or "/{path}/".contains("/__MACOSX/")

@@ -139,6 +139,7 @@ pub fn merge(contributions: [Contribution]) -> Merged {
     + written_out_inclusions(old_groups, targets, list)
     + ungrouped_tests(olds, numbered, list)
     + accessories_left_out(contributions)
+    + unplanned_total(contributions, list.headings)
   Merged { olds, numbering: numbered, list, notes }
 }
 
@@ -217,4 +218,17 @@ fn accessories_left_out(contributions: [Contribution]) -> List<Text> {
     if contribution.accessories.is_empty() { return none }
     "{contribution.folder}: left out, as no part of a test: {contribution.accessories.join(", ")}"
   })
+}
+
+// Authors who each share out the points under their own names make a total that nobody chose.
+fn unplanned_total(contributions: [Contribution], headings: [Heading]) -> List<Text> {
+  scored = Set.of(headings.filter(heading => heading.worth() > 0).map(heading => heading.key()))
+  is_planned = contributions.any(contribution => {
+    Set.of(contribution.headings.map(heading => heading.key())).has_all(scored)
+  })
+
+  if scored.is_empty() or is_planned { return [] }
+
+  total = headings.sum(heading => i128(heading.worth()))
+  ["the groups are worth {total} points in all, and no author has them all"]
 }

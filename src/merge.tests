@@ -74,6 +74,26 @@ test "authors have to agree on a group's points" {
   ]) fails Refusal.of("the group small is worth 30 in lee, but 40 in park")
 }
 
+test "a total that nobody chose is exact, however large" {
+  most = "18446744073709551615"
+  merged = merge([
+    author("kim", "a=1", "group a {most}: 1\ngroup b {most}: 1"),
+    author("lee", "b=1", "group c 1: 1"),
+  ])
+  expect merged.notes
+    == ["the groups are worth 36893488147419103231 points in all, and no author has them all"]
+}
+
+test "a total isn't noted if one author has each group that's worth anything" {
+  (kim, lee) = each(
+    ("group a: 1", "group b 0: 1"),
+    ("group a 100: 1", "group b: 1\ngroup c 0: 1"),
+    ("group a 30: 1\ngroup 큰 70: 1", "group A: 1"),
+    ("group 큰 70: 1", "group a 30: 1\ngroup {unicode.nfd("큰")}:"),
+  )
+  expect merge([author("kim", "a=1", kim), author("lee", "a=1", lee)]).notes.is_empty()
+}
+
 test "a problem needs a test" {
   expect merge([author("kim", "", "")]) fails Refusal.of("there are no tests")
 }

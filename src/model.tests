@@ -272,8 +272,27 @@ pub fn Problem.expect_outcome(self, name: Str, result: CommandResult) -> Bool {
   expect result.stderr.lines().has("{name}: stopped") != is_merged
   expect result.stdout.lines().any(line => line.starts_with("{name}: merged")) == is_merged
   expect reasons.all(reason => result.stderr.contains(reason))
-  if is_merged { @expect_saved(name) }
+  if is_merged {
+    @expect_saved(name)
+    @expect_total(name, result.stdout.lines())
+  }
+
   is_merged
+}
+
+fn Problem.expect_total(self, name: Str, lines: [Str]) {
+  first = lines.find_where(line => line.starts_with("{name}: ")) else panic("it was merged")
+  after = lines[first + 1..]
+  notes = after[..after.find_where(line => not line.starts_with("  ")) else after.size]
+
+  scored = GroupName.all.filter(group => @points_for(group).any(points => points > 0))
+  if @authors().any(((_, author)) => scored.all(group => author.defined().has(group))) {
+    expect not notes.any(note => note.contains("points"))
+  } else {
+    total = scored.sum(group => @points_for(group)[0])
+    expect notes.last()
+      == "  the groups are worth {total} points in all, and no author has them all"
+  }
 }
 
 fn Problem.expect_saved(self, name: Str) {
