@@ -615,6 +615,49 @@ test "an earlier merge that differs is never replaced" with scenarios {
   })
 }
 
+test "an earlier merge with other examples isn't taken for this one" with scenarios {
+  // Kim has changed `examples: 1` to `examples: 2` since the merge.
+  (example, first, second) =
+    each(("01", "public", "hidden"), ("01", "hidden", "public"), ("02", "public", "hidden"))
+  rows = "kim/sum/1.in,kim/sum/1.out,01,{first}\nkim/sum/2.in,kim/sum/2.out,02,{second}\n"
+  files = [
+    ("kim/sum/1.in", "1 2\n"),
+    ("kim/sum/1.out", "3\n"),
+    ("kim/sum/2.in", "5 5\n"),
+    ("kim/sum/2.out", "10\n"),
+    ("kim/sum/groups.txt", "examples: 2\n"),
+    ("merged/sum/01.in", "1 2\n"),
+    ("merged/sum/01.out", "3\n"),
+    ("merged/sum/02.in", "5 5\n"),
+    ("merged/sum/02.out", "10\n"),
+  ]
+  with_files(files, () => {
+    write_file("merged/sum/groups.txt", "examples: {example}\n")
+    write_file("merged/sum/renumbering.csv", "old_input,old_answer,new_test,visibility\n{rows}")
+    expect run_command("--out merged kim") == CommandResult {
+      exit_code: 1,
+      stderr: "sum: stopped\n  merged/sum already holds something else: move it away, or choose another --out\n",
+    }
+  })
+}
+
+test "nor is one that differs in any one byte" with scenarios {
+  set_time_limit(120s)
+  path = "out/sum/{each("01.in", "02.out", "groups.txt", "renumbering.csv")}"
+  with_authors(() => {
+    expect run_command("-o out kim").exit_code == 0
+    saved = read_file(path) else panic("it was merged")
+    for at in 0..saved.size {
+      write_file(path, "{saved[..at]}#{saved[at + 1..]}")
+      result = run_command("-o out kim")
+      expect result.exit_code == 1 and result.stderr.contains("already holds something else")
+    }
+
+    write_file(path, saved)
+    expect run_command("-o out kim").stdout.starts_with("sum: already merged")
+  })
+}
+
 test "whatever fails, a problem's folder is whole or isn't there" with scenarios {
   set_time_limit(120s)
   with_authors(() => check_all_or_nothing("-o out kim lee"))

@@ -38,6 +38,20 @@ pub fn Output.has(self, problem: Str, files: [OutputFile]) -> Bool {
 }
 
 fn is_saved_in(folder: io.Folder, file: OutputFile) -> Bool {
+  // The group list and the table have to be the same, byte for byte.
+  claim if succeeds and file.contents is :written(bytes) {
+    any io.Folder.read(_, name, _) returned found {
+      name == file.name and result == (found == bytes)
+    }
+  }
+
+  // A test's file has to have the same lines.
+  claim if succeeds and file.contents is :copied(_, expected) {
+    any sources.fingerprint_of(_, name) returned found {
+      name == file.name and result == (found == expected)
+    }
+  }
+
   match file.contents {
     :copied(_, expected) => sources.fingerprint_of(folder, file.name) == expected
     :written(bytes) => folder.read(file.name) == bytes
