@@ -40,3 +40,14 @@ for n in 1 2; do
   echo 1 > "park/tail/$n.out"
 done
 [ "$("$PROGRAM" park)" = 'tail: can be merged, 2 tests from 2, 0 examples, 0 groups' ]
+
+# Each of 5,000 loose files and 5,000 pairs of documents is named as a reason to stop.
+mkdir -p choi/loose choi/pages/in choi/pages/out
+seq -f 'choi/loose_%g.zip' 5000 | xargs touch
+seq -f 'choi/pages/in/%g.html' 5000 | xargs touch
+seq -f 'choi/pages/out/%g.html' 5000 | xargs touch
+code=0
+"$PROGRAM" choi 2> reasons || code=$?
+[ "$code" = 1 ]
+[ "$(grep -c '^  choi/loose_.* unpack it' reasons)" = 5000 ]
+[ "$(grep -c '^  choi/pages: in/.* and out/' reasons)" = 5000 ]

@@ -59,5 +59,11 @@ expect_text err 'park/pipe: 1.in is a pipe'
 expect_text err 'park/link: 1.in is a link'
 [ "$(ls -A other)" = sum ]
 
+# An archive stops its problem even if its name isn't UTF-8, or the problem was merged before.
+echo PK > "kim/${cp949}_1.zip"
+expect_exit 1 --out site/merged kim lee
+expect_text err '_1.zip may have tests for this problem'
+[ "$(cut -d, -f1 out)" = 'sum: already merged' ]
+
 expect_exit 0 --help
 expect_text out usage
