@@ -76,15 +76,16 @@ The proofs start from each author's tests and groups as they were read, and end 
 - Every test of every author leads to a new one that has the same input and the same answer, and no input is there twice.
 - The examples are exactly the inputs that no author hid.
 - In the list of files, NN.in and NN.out are the input and the answer of one old test, and no name is used twice. The table has a row for every old test, with the number that has its input and its answer, and whether that's public.
-- Only that list is handed over to be saved, or compared with an earlier merge. It's made from a reading of each folder that was found for the problem, and nothing is saved if an author's part couldn't be read or the merge was refused.
-- Pairing puts every file that it's given in a pair or among those left out, or else refuses. It only leaves out what was read as code or a document. A pair's files were read as the input and the answer of one name. How a name is read, and that a good folder isn't refused, are only tested.
+- Only that list is handed over to be saved, or compared with an earlier merge. It's made from a reading of each folder that was found for the problem, and nothing is saved if an author's part couldn't be read, an unread file was found for the problem, or the merge was refused. Finding which problems such a file is named after is only tested.
+- Pairing puts every file that it's given in a pair or among those left out, or else refuses. It only leaves out what was read as code or a document, and never two files whose paths were read as differing only in their input and answer folders. A pair's files were read as the input and the answer of one name. How a name or a path is read, and that a good folder isn't refused, are only tested.
+- The comparison of one file with an earlier merge's passes only if groups.txt or the table has the same bytes, or a test's file has the same fingerprint of its lines. That every file is compared is only tested.
 - The disk is only changed by the code that saves, and only after the check for overlap has passed for that `--out` and all the sources. That check itself is only tested.
 
 **Checked on every run:** the new groups.txt reads back as what was meant, by the program's own reader. Each file still has the same lines when it's copied. An author's groups.txt, and the names, sizes and times of the files, are the same before and after the tests are read. The runtime lets the program write only below `--out`.
 
 **Only tested:**
 - Reading: finding the problems and their files, passing over clutter, naming habits, line endings, and groups.txt, which decides what an author made public. Some 200 odd names are tried, to see that each file is in the table, is named in the report or is clutter. Unreadable files are tried too, and a failure at each read.
-- Saving: copying the listed files, and recognizing an earlier merge. Simulations check that a problem's folder is whole or absent after a kill, a power cut or a failing disk, and try two runs at once, and an author who edits, moves or adds files during a run.
-- The report, the exit code, and that one problem's stop leaves the others alone.
-- Whole runs are compared with a plain model, which draws two problems from three authors, with contradictions, points, subfolders, seven naming habits, ranges, `*` and tests named by their files.
+- Saving: copying the listed files, and recognizing an earlier merge, which is tried with each byte of its group list and table changed. Simulations check that a problem's folder is whole or absent after a kill, a power cut or a failing disk, and try two runs at once, and an author who edits, moves or adds files during a run.
+- The report, including the total of points, the exit code, and that one problem's stop leaves the others alone.
+- Whole runs are compared with a plain model, which draws two problems from three authors, with contradictions, points, archives, documents, subfolders, seven naming habits, ranges, `*` and tests named by their files.
 - Scripts try links, pipes, 4,000 tests and inputs of up to 300 MB on a real disk.
