@@ -37,7 +37,7 @@ lee/sum/input2.txt,lee/sum/output2.txt,02,hidden
 The tests are now merged/sum/01.in, 01.out and so on, in the order of the sources and then of their names. Each is the first copy of its input and answer, byte for byte. Only you can read the folder, since it has hidden tests. `merged` can be a source of a later merge, and if it comes first, its tests keep their numbers.
 
 ## Files in no problem's folder
-Archives aren't unpacked. A file that's directly in a source is reported, with exit code 1, unless it's code or a document. It also stops every problem that it's named after, until you unpack it or move it away. That means that its name is the problem's, alone or followed by `.`, `_`, `-` or a space and then anything, ignoring case and how Hangul is composed. So sum.zip and SUM_tests.tar.gz stop sum, and summary.zip doesn't.
+Archives aren't unpacked. A file that's directly in a source is reported, with exit code 1, unless it's code or a document, or its name starts with a dot. It also stops every problem that it's named after, until you unpack it or move it away. That means that its name is the problem's, alone or followed by `.`, `_`, `-` or a space and then anything, ignoring case and how Hangul is composed. So sum.zip and SUM_tests.tar.gz stop sum, and summary.zip doesn't.
 
 **A file that's named after no problem, such as tests.zip, stops nothing.** The problems are saved without it, so an example stays public even if that file hides it. Run without `--out` first to see such files.
 
@@ -77,7 +77,7 @@ The proofs start from each author's tests and groups as they were read, and end 
 - The examples are exactly the inputs that no author hid.
 - In the list of files, NN.in and NN.out are the input and the answer of one old test, and no name is used twice. The table has a row for every old test, with the number that has its input and its answer, and whether that's public.
 - Only that list is handed over to be saved, or compared with an earlier merge. It's made from a reading of each folder that was found for the problem, and nothing is saved if an author's part couldn't be read, an unread file was found for the problem, or the merge was refused. Finding which problems such a file is named after is only tested.
-- Pairing puts every file that it's given in a pair or among those left out, or else refuses. It only leaves out what was read as code or a document, and never two files whose paths were read as differing only in their input and answer folders. A pair's files were read as the input and the answer of one name. How a name or a path is read, and that a good folder isn't refused, are only tested.
+- Pairing puts every file that it's given in a pair or among those left out, or else refuses. It only leaves out what was read as code or a document, and never two files whose paths were read as differing only in their input and answer folders. A pair's files were read as the input and the answer of one name. How a name is read, how two paths are compared, and that a good folder isn't refused, are only tested.
 - The comparison of one file with an earlier merge's passes only if groups.txt or the table has the same bytes, or a test's file has the same fingerprint of its lines. That every file is compared is only tested.
 - The disk is only changed by the code that saves, and only after the check for overlap has passed for that `--out` and all the sources. That check itself is only tested.
 

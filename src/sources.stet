@@ -81,7 +81,7 @@ pub fn read_problem(sources: [Source], places: [Place]) -> List<Contribution> {
     result.size == places.size and Source.read_contribution never failed
   }
 
-  // Nor is a file that can't be read as a folder is, such as an archive.
+  // Nor is a stray, such as an archive, passed over.
   claim if succeeds {
     every place in places { not place.is_stray }
   }
