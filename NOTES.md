@@ -1,7 +1,7 @@
 # Notes
 
 ## Open questions about the spec
-1. **Should a link in a source stop the problems that it's named after, as a file does?** We say yes, since links aren't followed, and lee/sum.zip may be a link to an archive that hides an example. The cost is that a link to the folder sum_big stops sum too, until it's moved away.
+None.
 
 ## Rules that must always hold
 1. Each scoring group covers exactly the same distinct inputs as before.
@@ -13,6 +13,8 @@
 7. The authors' folders and earlier merges are never changed. Tests are copied, and removing the sources is left to the operator.
 8. Nothing is saved for a problem that an unread file is named after, or whose input and answer folders have a pair of files that would be left out as code or documents. The other problems go on.
 9. "Already merged" is only said of a folder with the same tests, groups, examples and table.
+10. Translating never invents a result. A translated submission has a verdict for a new test exactly when it got that verdict, and no other, on the old tests that became it. It gets points only for groups whose every test it passed.
+11. Translating changes no file.
 
 ## Other rules
 - The folder layout, groups.txt and renumbering.csv are our own formats, as README.md gives them.
@@ -32,7 +34,7 @@
 - Two inputs or two answers for one name, such as 1.in and 01.in, stop the problem. So does a name that says both, such as in/out1.txt, and a problem with no tests. But an extension such as .out outweighs the rest of a name.
 - A .txt or .dat file that could be either code or a test's file, such as in/max.h.txt, stops the problem.
 - Two files that would be left out as code or documents stop their problem if their paths differ only where one has an input folder and the other an answer folder. That may be at several places, as with in/in/3.html and out/out/3.html. Leading zeros and separators count here.
-- A link, a pipe or a file that can't be read stops its problem. A link that's directly in a source also stops every problem that it's named after, unless it has the name of code or a document. A source that can't be read stops the whole run before anything is written.
+- A link, a pipe or a file that can't be read stops its problem. A link that's directly in a source also stops every problem that it's named after, unless it has the name of code or a document, since it may lead to an archive. So a link to the folder sum_big stops sum too. A source that can't be read stops the whole run before anything is written.
 - A problem is stopped if a file's lines change between being compared and being copied, or if an author adds, moves, removes or changes any of its files while they are being read.
 - A file that's reported as being in no problem's folder stops every problem that it's named after, so sum_big.zip stops both sum and sum_big. That holds even if its author has a folder for the problem too, with or without `--out`, and even if the problem was merged before.
 - Names that start with a dot, and __MACOSX, are ignored without a word. So are source code and documents outside any problem's folder.
@@ -40,3 +42,13 @@
 - If the output already has a problem with the same files, it's reported as already merged. If they differ, the problem is stopped and the folder is left alone.
 - `--out` and a source can't be inside one another. Runs with the same `--out` take turns.
 - A killed run may leave a private folder whose name starts with .partial-tree in the output. The next run removes it.
+
+## Other rules of translating
+- Submissions and verdicts are compared exactly, and no cell is trimmed. So `ac` and `AC ` are failures. A test's path only ignores how Hangul is composed.
+- The results and the table needn't be UTF-8, since a path may not be. Their bytes are printed as they came. Results that aren't valid CSV count as unreadable.
+- A row's line is the one that it starts on, counting blank lines. A submission that's left out is reported once, at its first bad row.
+- A path that the tables list twice leads to several tests only if those differ.
+- A table is faulty if it isn't valid CSV, its header doesn't start with the four columns, or a row has the wrong number of cells, no old input, no number, or a visibility other than `public` or `hidden`.
+- A merged problem's test files are those that a merge would take for an input or an answer. They have to pair up, each input has to be named as 01.in is, and a problem with none is stopped. Other files, such as notes.txt, are ignored. Numbers are compared by value, and may have gaps.
+- No link in the merged folder is followed. One that's directly in it is reported as a stopped problem, and a link or a pipe in a problem's folder stops that problem. __MACOSX is ignored.
+- A problem's name is printed with its Hangul composed, as in a merge's report. A test's path is spelled as it is on the disk.
