@@ -1,26 +1,40 @@
-// merge-tests: merges several authors' folders of contest tests, one problem at a time.
+// merge-tests: merges several authors' folders of contest tests, one problem at a time, and
+// translates old results to the merged tests.
 import cli
 import io
 import printf
+import unicode
 import ./layout
 import ./output { Output }
 import ./refusal { Refusal }
 import ./merge { Merged }
+import ./results { Results }
+import ./saved
+import ./sheet
 import ./sources { Place, Source }
+import ./translation { Translator }
 
 // Merges the authors' tests for each problem into one numbered set.
 // Each SOURCE is one author's folder, which has a folder for each problem.
+// With --translate, the one SOURCE is a folder that --out saved.
 data Options {
   sources: Folders,
   out: cli.File?,  // where to save a folder for each problem. Without it, they're only checked
+  translate: cli.File?,  // print these results under the merged tests' numbers, and merge nothing
 }
+  where translate is none or out is none, "--translate can't be used with --out",
+    translate is none or sources.size == 1, "--translate takes one merged folder"
 
 type Folders = List<cli.File> where it.size > 0
 
-Options is cli.Cli { sources as "SOURCE", out as "-o --out FOLDER" }
+Options is cli.Cli {
+  sources as "SOURCE", out as "-o --out FOLDER", translate as "--translate RESULTS"
+}
 
-// A reason why no problem can be merged.
+// A reason why no problem can be merged, or no result translated.
 data CannotStart { message: Text }
+
+data OutputLost { cause: io.Error }
 
 // The disk only changes through an Output, and one is only opened after the check for overlap.
 claim never uses files except [files.read, Output.open, Output.save, Output.sync]
@@ -58,18 +72,21 @@ fn run(options: Options) -> Bool {
   var is_complete = survey.strays.is_empty()
   for problem in survey.problems.keys().sorted() {
     merge_problem(out, authors, problem, survey.problems[problem]) catch e {
-      reasons: List<Text> = match e {
+      report_stop(problem, match e {
         Refusal(refusal) => refusal.reasons
         io.Error(failure) => [failure.unquoted()]
-      }
+      })
 
-      print_error("{problem}: stopped")
-      for reason in reasons { print_error("  {reason}") }
       is_complete = false
     }
   }
 
   is_complete
+}
+
+fn report_stop(problem: Str, reasons: [Text]) {
+  print_error("{problem}: stopped")
+  for reason in reasons { print_error("  {reason}") }
 }
 
 // Writing inside a source would change it, and the next run would take the output for a problem.
@@ -146,20 +163,83 @@ fn summary(merged: Merged) -> Text {
   "{tests} from {merged.olds.size.with_commas()}, {examples}, {groups}"
 }
 
+// Returns whether every problem was read and every submission was translated.
+fn translate(file: cli.File, folder: cli.File) -> Bool {
+  // Whatever can stop the whole run comes first, so that its reason is all that's printed.
+  old_results = results.parse(io.read(file.path())) catch Refusal(refusal) {
+    fail CannotStart { message: "{file.text()}: {refusal.reasons.join(", ")}" }
+  }
+
+  merged = Source.open(folder.path(), folder.text())
+  names = merged.saved_names()
+  if names.is_empty() {
+    fail CannotStart { message: "no problems were found in {folder.text()}" }
+  }
+
+  translator = Translator(read_or_report(merged, names))
+  is_complete = print_translated(translator, old_results, file.text()) catch cause {
+    fail OutputLost { cause }
+  }
+
+  is_complete and translator.problems.size == names.size
+}
+
+// Returns the problems that aren't stopped.
+fn read_or_report(merged: Source, names: [Text]) -> List<saved.Problem> {
+  var problems = List<saved.Problem>()
+  for name in names {
+    problems.push(merged.read_saved(name)) catch e {
+      report_stop(unicode.nfc(name), match e {
+        Refusal(refusal) => refusal.reasons
+        io.Error(failure) => [failure.unquoted()]
+      })
+    }
+  }
+
+  problems
+}
+
+// Returns whether no submission was left out.
+fn print_translated(translator: Translator, old_results: Results, file: Str) -> Bool {
+  var is_complete = true
+  io.with_stdout(add => {
+    add(sheet.encode([old_results.header]))
+    for submission, rows in old_results.by_submission {
+      translated = translator.translate(rows) catch left_out {
+        place = "{file}: line {left_out.row.line}"
+        reason = "{left_out.row.input} {left_out.reason.message}"
+        print_error("{place}: submission {submission} is left out, since {reason}")
+        is_complete = false
+        continue
+      }
+
+      problem = translator.problems[translated.problem]
+      add(sheet.encode(translated.rows(submission, problem, old_results.header.size)))
+    }
+  })
+
+  is_complete
+}
+
 // The authors choose the file names, so none may add a line or command the terminal.
 fn print(line: Str) { Console.print(printf.replace_control_chars(line)) }
 fn print_error(line: Str) { io.print_error(printf.replace_control_chars(line)) }
 
+fn carry_out(options: Options) -> Bool {
+  if options.translate is some(file) { translate(file, options.sources[0]) } else { run(options) }
+}
+
 fn main() -> u8 {
   options = cli.read<Options>("merge-tests") catch e { return cli.report(e) }
-  is_complete = run(options) catch e {
-    message = match e {
-      CannotStart(cause) => cause.message
-      io.Error(cause) => cause.unquoted()
+  is_complete = carry_out(options) catch e {
+    (code, message): (u8, Text) = match e {
+      CannotStart(cause) => (2, cause.message)
+      io.Error(cause) => (2, cause.unquoted())
+      OutputLost(lost) => (101, lost.cause.unquoted())
     }
 
     print_error("merge-tests: {message}")
-    return 2
+    return code
   }
 
   if is_complete { 0 } else { 1 }

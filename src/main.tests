@@ -914,3 +914,208 @@ fn files_outside_output() -> Map<Text, List<u8>> {
   files.retain((path, _) => not path.starts_with("out/"))
   files
 }
+
+// The rest is about --translate.
+
+const site_and_lee = [
+  ("site/sum/1.in", "1 2\n"),
+  ("site/sum/1.out", "3\n"),
+  ("site/sum/2.in", "5 5\n"),
+  ("site/sum/2.out", "10\n"),
+  ("site/sum/3.in", "5 5\r\n"),
+  ("site/sum/3.out", "10\r\n"),
+  ("site/sum/4.in", "9 9\n"),
+  ("site/sum/4.out", "18\n"),
+  ("site/sum/groups.txt", "examples: 1\ngroup small 30: 1..3\ngroup all 70: @small 4\n"),
+  ("lee/sum/input1.txt", "900 100\n"),
+  ("lee/sum/output1.txt", "1000\n"),
+  ("lee/sum/input2.txt", "9 9\r\n"),
+  ("lee/sum/output2.txt", "18\r\n"),
+  ("lee/sum/groups.txt", "group all: *\n"),
+  ("site/max/1.in", "4 9\n"),
+  ("site/max/1.out", "9\n"),
+  ("lee/max/1.in", "7 1\n"),
+  ("lee/max/1.out", "7\n"),
+]
+
+const site_results = """
+  submission,test,verdict,ms
+  20,site/sum/4.in,AC,40
+  7,site/max/1.in,AC,3
+  20,site/sum/1.in,AC,1
+  20,site/sum/3.in,AC,5
+  20,site/sum/2.in,AC,2
+  31,site/sum/1.in,AC,1
+  31,site/sum/2.in,AC,2
+  31,site/sum/3.in,RE,0
+  31,site/sum/4.in,TLE,2000
+  32,lee/sum/input1.txt,AC,9
+  32,lee/sum/input2.txt,,0
+  32,site/sum/4.in,AC,8
+
+  """
+
+const first_translated = """
+  submission,test,verdict,ms
+  20,merged/sum/01.in,AC,1
+  20,merged/sum/02.in,AC,5
+  20,merged/sum/03.in,AC,40
+  20,merged/sum/04.in,,
+  7,merged/max/01.in,AC,3
+  7,merged/max/02.in,,
+
+  """
+
+fn with_merged_site(scene: fn()) {
+  with_files(site_and_lee, () => {
+    expect run_command("--out merged site lee") == CommandResult {
+      stdout: """
+        max: merged, 2 tests from 2, 0 examples, 0 groups
+        sum: merged, 4 tests from 6, 1 example, 2 groups
+
+        """,
+    }
+
+    write_file("results.csv", site_results)
+    scene()
+  })
+}
+
+test "results are printed under the new numbers, even if the authors' folders are gone"
+    with scenarios {
+  with_merged_site(() => {
+    if each(false, true) {
+      for (path, _) in site_and_lee { remove_file(path) }
+    }
+
+    expect run_command("--translate results.csv merged") == CommandResult {
+      stdout: first_translated + """
+        31,merged/sum/01.in,AC,1
+        31,merged/sum/02.in,,
+        31,merged/sum/03.in,TLE,2000
+        31,merged/sum/04.in,,
+        32,merged/sum/01.in,,
+        32,merged/sum/02.in,,
+        32,merged/sum/03.in,AC,8
+        32,merged/sum/04.in,AC,9
+
+        """,
+    }
+  })
+}
+
+test "what's printed can be translated again after the next merge" with scenarios {
+  with_merged_site(() => {
+    write_file("park/sum/1.in", "7 7\n")
+    write_file("park/sum/1.out", "14\n")
+    write_file("park/sum/2.in", "9 9\n")
+    write_file("park/sum/2.out", "18\n")
+    write_file("park/sum/groups.txt", "group all: *\n")
+    expect run_command("--out next park merged") == CommandResult {
+      stdout: """
+        max: merged, 2 tests from 2, 0 examples, 0 groups
+          merged/max: left out, as no part of a test: renumbering.csv
+        sum: merged, 5 tests from 6, 1 example, 2 groups
+          merged/sum: left out, as no part of a test: renumbering.csv
+
+        """,
+    }
+
+    write_file("new.csv", first_translated)
+    expect run_command("--translate new.csv ./next/") == CommandResult {
+      stdout: """
+        submission,test,verdict,ms
+        20,next/sum/01.in,,
+        20,next/sum/02.in,AC,40
+        20,next/sum/03.in,AC,1
+        20,next/sum/04.in,AC,5
+        20,next/sum/05.in,,
+        7,next/max/01.in,AC,3
+        7,next/max/02.in,,
+
+        """,
+    }
+  })
+}
+
+// Writes merged/NAME with `count` tests, and a table that has Kim's first `listed`.
+fn write_saved(name: Str, count: Int, listed: Int, groups: Str = "examples:\n") {
+  var table = "old_input,old_answer,new_test,visibility\n"
+  for n in 1..=listed {
+    table.add("kim/{name}/{n}.in,kim/{name}/{n}.out,0{n},hidden\n")
+  }
+
+  write_file("merged/{name}/renumbering.csv", table)
+  write_file("merged/{name}/groups.txt", groups)
+  for n in 1..=count {
+    write_file("merged/{name}/0{n}.in", "{n}\n")
+    write_file("merged/{name}/0{n}.out", "{n}\n")
+  }
+}
+
+test "a stopped problem and a submission that's left out leave the rest alone" with scenarios {
+  with_files([], () => {
+    write_saved("sum", 2, 2)
+    write_saved("min", 1, 1)
+    write_saved("max", 2, 1)
+    write_file(
+      "results.csv",
+      """
+        submission,test,verdict
+        1,kim/sum/1.in,AC
+        1,kim/sum/2.in,AC
+        1,kim/sum/3.in,WA
+        2,kim/max/1.in,AC
+        3,kim/sum/1.in,AC
+        3,kim/min/1.in,AC
+        4,kim/sum/2.in,WA
+        5,kim/min/1.in,AC
+
+        """,
+    )
+    expect run_command("--translate results.csv merged") == CommandResult {
+      exit_code: 1,
+      stdout: """
+        submission,test,verdict
+        4,merged/sum/01.in,
+        4,merged/sum/02.in,WA
+        5,merged/min/01.in,AC
+
+        """,
+      stderr: """
+        max: stopped
+          merged/max/renumbering.csv: no row leads to 02.in
+        results.csv: line 4: submission 1 is left out, since kim/sum/3.in leads to no test
+        results.csv: line 5: submission 2 is left out, since kim/max/1.in leads to no test
+        results.csv: line 7: submission 3 is left out, since kim/min/1.in leads to another problem than the submission's first row
+
+        """,
+    }
+
+    write_file("short.csv", "submission,test,verdict\n4,kim/sum/2.in,WA\n5,kim/min/1.in\n")
+    expect run_command("--translate short.csv merged") == CommandResult {
+      exit_code: 2,
+      stderr: "merge-tests: short.csv: line 3: expected 3 cells, but found 2\n",
+    }
+  })
+}
+
+test "if translating can't start, only the reason is printed" with scenarios {
+  with_merged_site(() => {
+    write_file("empty/sum.zip", "")
+    write_file("empty/.partial-tree/01.in", "")
+    (arguments, reason) = each(
+      ("gone.csv merged", "gone.csv: no such file or folder"),
+      ("results.csv gone", "gone: no such file or folder"),
+      ("results.csv empty", "no problems were found in empty"),
+      (
+        "site/sum/1.in merged",
+        "site/sum/1.in: line 1: the header has to start with submission,test,verdict",
+      ),
+      ("results.csv --out new merged", "--translate can't be used with --out (see --help)"),
+      ("results.csv merged merged", "--translate takes one merged folder (see --help)"),
+    )
+    expect run_command("--translate {arguments}")
+      == CommandResult { exit_code: 2, stderr: "merge-tests: {reason}\n" }
+  })
+}

@@ -1,4 +1,5 @@
-// Reads the authors' folders. They come from other people, so no link in them is followed.
+// Reads the authors' folders and earlier merges. They come from other people, so no link in them is
+// followed.
 import cores
 import io
 import unicode
@@ -9,6 +10,7 @@ import ./names
 import ./numbering { OldTest }
 import ./pairing { Pair }
 import ./refusal { Refusal }
+import ./saved
 import ./selectors { Catalog }
 
 // One author's folder, which has a folder for each problem. `name` is as the operator wrote it.
@@ -165,6 +167,24 @@ fn Source.read_contribution(self, place: Place) -> Contribution {
     groups: list.groups,
     accessories: paired.accessories,
   }
+}
+
+// The problems of a source that `--out` saved. A link may stand for one, so it's listed too.
+pub fn Source.saved_names(self) -> List<Text> {
+  @folder.list()
+    .filter(entry => entry.stat.kind is :folder | :link and not is_clutter(entry.name))
+    .map(entry => entry.name)
+}
+
+// The tests' files are only listed, and not read.
+pub fn Source.read_saved(self, name: Str) -> saved.Problem {
+  shown = @shown(name)
+  folder = @folder.subfolder(name)
+  listed = entries_in(folder)
+  paths = regular_files(listed) catch refusal { fail refusal.about(shown) }
+  table = folder.read(saved.table_name)
+  list = folder.read(group_list.file_name)
+  saved.parse(unicode.nfc(name), shown, paths, table, list)
 }
 
 fn Source.file(self, place: Place, name: Str) -> SourceFile {

@@ -75,3 +75,20 @@ fn settle(rows: [Row], positions: [Size], count: Size) -> List<Row?> {
 
   findings.map(finding => if finding is :agreed(first) { copy rows[first] } else { none })
 }
+
+// The rows to print for a submission, which have `width` cells each.
+pub fn Translated.rows(self, submission: Str, problem: Problem, width: Size) -> List<List<Text>> {
+  require @kept.size == problem.tests.size and width >= 2
+
+  List.filled_by(@kept.size, at => {
+    var cells: List<Text> = [submission, problem.tests[at].input]
+    if @kept[at] is some(row) {
+      cells.push(row.verdict)
+      cells.extend(row.further)
+    } else {
+      cells.grow_to(width, "")
+    }
+
+    cells
+  })
+}
