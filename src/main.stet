@@ -10,6 +10,7 @@ import ./refusal { Refusal }
 import ./merge { Merged }
 import ./results { Results }
 import ./saved
+import ./scoring
 import ./sheet
 import ./sources { Place, Source }
 import ./translation { Translator }
@@ -21,9 +22,11 @@ data Options {
   sources: Folders,
   out: cli.File?,  // where to save a folder for each problem. Without it, they're only checked
   translate: cli.File?,  // print these results under the merged tests' numbers, and merge nothing
+  scores: Bool,  // with --translate, print each submission's points and the tests to judge instead
 }
   where translate is none or out is none, "--translate can't be used with --out",
-    translate is none or sources.size == 1, "--translate takes one merged folder"
+    translate is none or sources.size == 1, "--translate takes one merged folder",
+    translate is not none or not scores, "--scores needs --translate"
 
 type Folders = List<cli.File> where it.size > 0
 
@@ -164,7 +167,7 @@ fn summary(merged: Merged) -> Text {
 }
 
 // Returns whether every problem was read and every submission was translated.
-fn translate(file: cli.File, folder: cli.File) -> Bool {
+fn translate(file: cli.File, folder: cli.File, as_scores: Bool) -> Bool {
   // Whatever can stop the whole run comes first, so that its reason is all that's printed.
   old_results = results.parse(io.read(file.path())) catch Refusal(refusal) {
     fail CannotStart { message: "{file.text()}: {refusal.reasons.join(", ")}" }
@@ -177,7 +180,7 @@ fn translate(file: cli.File, folder: cli.File) -> Bool {
   }
 
   translator = Translator(read_or_report(merged, names))
-  is_complete = print_translated(translator, old_results, file.text()) catch cause {
+  is_complete = print_translated(translator, old_results, file.text(), as_scores) catch cause {
     fail OutputLost { cause }
   }
 
@@ -200,10 +203,16 @@ fn read_or_report(merged: Source, names: [Text]) -> List<saved.Problem> {
 }
 
 // Returns whether no submission was left out.
-fn print_translated(translator: Translator, old_results: Results, file: Str) -> Bool {
+fn print_translated(
+  translator: Translator,
+  old_results: Results,
+  file: Str,
+  as_scores: Bool,
+) -> Bool {
+  prizes = translator.problems.map(problem => scoring.prizes_of(problem))
   var is_complete = true
   io.with_stdout(add => {
-    add(sheet.encode([old_results.header]))
+    add(sheet.encode([if as_scores { scoring.columns } else { old_results.header }]))
     for submission, rows in old_results.by_submission {
       translated = translator.translate(rows) catch left_out {
         place = "{file}: line {left_out.row.line}"
@@ -214,7 +223,12 @@ fn print_translated(translator: Translator, old_results: Results, file: Str) -> 
       }
 
       problem = translator.problems[translated.problem]
-      add(sheet.encode(translated.rows(submission, problem, old_results.header.size)))
+      if as_scores {
+        score = scoring.score(prizes[translated.problem], translated.kept)
+        add(sheet.encode([score.row(submission, problem)]))
+      } else {
+        add(sheet.encode(translated.rows(submission, problem, old_results.header.size)))
+      }
     }
   })
 
@@ -226,7 +240,11 @@ fn print(line: Str) { Console.print(printf.replace_control_chars(line)) }
 fn print_error(line: Str) { io.print_error(printf.replace_control_chars(line)) }
 
 fn carry_out(options: Options) -> Bool {
-  if options.translate is some(file) { translate(file, options.sources[0]) } else { run(options) }
+  if options.translate is some(file) {
+    translate(file, options.sources[0], options.scores)
+  } else {
+    run(options)
+  }
 }
 
 fn main() -> u8 {

@@ -1119,3 +1119,62 @@ test "if translating can't start, only the reason is printed" with scenarios {
       == CommandResult { exit_code: 2, stderr: "merge-tests: {reason}\n" }
   })
 }
+
+test "--scores prints each submission's points and the tests to judge" with scenarios {
+  with_merged_site(() => {
+    expect run_command("--translate results.csv --scores merged") == CommandResult {
+      stdout: """
+        submission,problem,points,possible,to_judge
+        20,sum,30,100,04
+        7,max,0,100,02
+        31,sum,0,30,02
+        32,sum,0,100,01 02
+
+        """,
+    }
+
+    expect run_command("--scores {each("merged", "--out new site")}") == CommandResult {
+      exit_code: 2,
+      stderr: "merge-tests: --scores needs --translate (see --help)\n",
+    }
+  })
+}
+
+test "scores follow circular inclusions, and pass over groups that don't count" with scenarios {
+  with_files([], () => {
+    write_saved("덧셈", 5, 5, """
+      examples:
+      group a 10: 01
+      group b 20: @c 02
+      group c 30: @a @b 03
+      group empty 40:
+      group extra 0: 04
+      group loose: 05
+
+      """)
+    rows = """
+      submission,test,verdict
+      "kim, 1",kim/덧셈/1.in,AC
+      "kim, 1",kim/덧셈/2.in,AC
+      "kim, 1",kim/덧셈/3.in,AC
+      "kim, 1",kim/덧셈/4.in,WA
+
+      2,kim/덧셈/1.in,AC
+      2,kim/덧셈/2.in,AC
+      3,kim/덧셈/1.in,WA
+      4,kim/덧셈/3.in,TLE
+
+      """
+    write_file("results.csv", "\u{feff}{rows.replace("\n", "\r\n")}")
+    expect run_command("--translate results.csv --scores merged") == CommandResult {
+      stdout: """
+        submission,problem,points,possible,to_judge
+        "kim, 1",덧셈,60,60,
+        2,덧셈,10,60,03
+        3,덧셈,0,0,
+        4,덧셈,0,10,01
+
+        """,
+    }
+  })
+}
