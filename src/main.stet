@@ -168,6 +168,9 @@ fn summary(merged: Merged) -> Text {
 
 // Returns whether every problem was read and every submission was translated.
 fn translate(file: cli.File, folder: cli.File, as_scores: Bool) -> Bool {
+  // Translating changes no file.
+  claim never uses files except [files.read]
+
   // Whatever can stop the whole run comes first, so that its reason is all that's printed.
   old_results = results.parse(io.read(file.path())) catch Refusal(refusal) {
     fail CannotStart { message: "{file.text()}: {refusal.reasons.join(", ")}" }
@@ -240,6 +243,9 @@ fn print(line: Str) { Console.print(printf.replace_control_chars(line)) }
 fn print_error(line: Str) { io.print_error(printf.replace_control_chars(line)) }
 
 fn carry_out(options: Options) -> Bool {
+  // Nothing is merged in a run that translates.
+  claim if options.translate is not none { run never called }
+
   if options.translate is some(file) {
     translate(file, options.sources[0], options.scores)
   } else {
