@@ -212,7 +212,8 @@ fn print_translated(
   file: Str,
   as_scores: Bool,
 ) -> Bool {
-  prizes = translator.problems.map(problem => scoring.prizes_of(problem))
+  prizes =
+    translator.problems.map(problem => if as_scores { scoring.prizes_of(problem) } else { [] })
   var is_complete = true
   io.with_stdout(add => {
     add(sheet.encode([if as_scores { scoring.columns } else { old_results.header }]))
