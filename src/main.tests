@@ -1178,3 +1178,18 @@ test "scores follow circular inclusions, and pass over groups that don't count" 
     }
   })
 }
+
+test "translating agrees with a plain model, and changes no file" (site: model.Site)
+    with scenarios {
+  set_time_limit(120s)
+  with_files([], () => {
+    site.write()
+    _ = run_command("-o out kim lee park")
+    files_before = main_host().edit_disk(disk => copy disk.files)
+    site.expect_translated(
+      run_command("--translate results.csv out"),
+      run_command("--translate results.csv --scores out"),
+    )
+    expect main_host().edit_disk(disk => copy disk.files) == files_before
+  })
+}

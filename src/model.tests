@@ -332,3 +332,121 @@ fn Problem.expect_saved(self, name: Str) {
 
   expect read_file("out/{name}/renumbering.csv") == rows
 }
+
+// The rest is the model of --translate. It goes by each test's input, and never reads a table.
+
+type Verdict = unjudged | passed | passed_too | wrong | late
+
+fn Verdict.cell(self) -> Text {
+  match self {
+    :unjudged => ""
+    :passed | :passed_too => "AC"
+    :wrong => "WA"
+    :late => "TLE"
+  }
+}
+
+// A submission mostly keeps to one problem. With a slip, a row is about the other one.
+pub type Judging { submission: Input, problem: Draw, old_test: u8, verdict: Verdict }
+
+// A row of the results. Its further cell is its line. `input` is none if it leads to no test.
+data Judged { line: Int, submission: Int, problem: Size, path: Text, input: Int?, verdict: Text }
+
+// The problems are called p0 and p1.
+pub type Site { problems: [Problem; 2], judgings: List<Judging> }
+
+pub fn Site.write(self) {
+  for at, problem in @problems { problem.write("p{at}") }
+  rows = @rows().map(row => "{row.submission},{row.path},{row.verdict},{row.line}\n")
+  write_file("results.csv", "submission,test,verdict,line\n{rows.join("")}")
+}
+
+fn Site.rows(self) -> List<Judged> {
+  List.filled_by(@judgings.size, at => {
+    judging = @judgings[at]
+    problem = (judging.submission + if is_slip(judging.problem) { 1 } else { 0 }) % 2
+    olds = @problems[problem].authors().flat_map(((source, author)) => {
+      author.written().map(written => ("{source}/p{problem}/{written.input_path}", written.case))
+    })
+
+    chosen = olds.get(judging.old_test % max(olds.size, 1))
+    is_merged = @problems[problem].reasons_to_stop("").is_empty()
+    Judged {
+      line: at + 2,
+      submission: judging.submission,
+      problem,
+      path: if chosen is some((path, _)) { path } else { "nowhere" },
+      input: if is_merged and chosen is some((_, case)) { Int(case.input) } else { none },
+      verdict: judging.verdict.cell(),
+    }
+  })
+}
+
+// In the order of their numbers.
+fn Problem.inputs(self) -> List<Int> { Set.of(@cases().map(case => Int(case.input))).keys() }
+
+fn kept_row(rows: [Judged], input: Int) -> Judged? {
+  judged = rows.filter(row => row.input == input and row.verdict != "")
+  if Set.of(judged.map(row => row.verdict)).size == 1 { judged[0] } else { none }
+}
+
+// The points and the inputs of each group that counts.
+fn Problem.prizes(self) -> List<(Int, List<Int>)> {
+  var prizes = List<(Int, List<Int>)>()
+  for group in GroupName.all {
+    inputs = @inputs().filter(input => {
+      @authors().any(((_, author)) => author.groups().covered().has((Text(group.name), input)))
+    })
+
+    if @points_for(group).get(0) is some(points) and points > 0 and not inputs.is_empty() {
+      prizes.push((points, inputs))
+    }
+  }
+
+  if prizes.is_empty() { [(100, @inputs())] } else { prizes }
+}
+
+fn Problem.score(self, rows: [Judged]) -> Text {
+  verdicts = Map.of(@inputs(), input => (input, Text(kept_row(rows, input)?.verdict else "")))
+  won = @prizes().filter(((_, inputs)) => inputs.all(input => verdicts[input] == "AC"))
+  open = @prizes().filter(((_, inputs)) => inputs.all(input => verdicts[input] is "AC" | ""))
+  var to_judge = List<Text>()
+  for at, input in @inputs() {
+    if verdicts[input] == "" and open.any(prize => prize.1.has(input)) {
+      to_judge.push("0{at + 1}")
+    }
+  }
+
+  "{won.sum(prize => prize.0)},{open.sum(prize => prize.0)},{to_judge.join(" ")}"
+}
+
+// For runs that translated results.csv by the folder out, without --scores and with it.
+pub fn Site.expect_translated(self, plain: CommandResult, scores: CommandResult) {
+  if @problems.all(problem => not problem.reasons_to_stop("").is_empty()) {
+    expect plain == scores and plain.exit_code == 2 and plain.stdout == ""
+    return
+  }
+
+  var translated = "submission,test,verdict,line\n", left_out = List<Text>()
+  var scored = "submission,problem,points,possible,to_judge\n"
+  for submission in Set.of(@rows().map(row => row.submission)) {
+    rows = @rows().filter(row => row.submission == submission)
+    problem = rows[0].problem
+    if rows.first_where(row => row.input is none or row.problem != problem) is some(bad) {
+      left_out.push("results.csv: line {bad.line}: submission {submission} is left out")
+      continue
+    }
+
+    scored.add("{submission},p{problem},{@problems[problem].score(rows)}\n")
+    for at, input in @problems[problem].inputs() {
+      cells = kept_row(rows, input).map(row => "{row.verdict},{row.line}") else ","
+      translated.add("{submission},out/p{problem}/0{at + 1}.in,{cells}\n")
+    }
+  }
+
+  expect plain.stdout == translated and scores.stdout == scored
+  for result in [plain, scores] {
+    expect result.stderr.lines().map(line => Text(line.cut(',').0)) == left_out
+    expect result.exit_code == if left_out.is_empty() { 0 } else { 1 }
+  }
+}
