@@ -1193,3 +1193,110 @@ test "translating agrees with a plain model, and changes no file" (site: model.S
     expect main_host().edit_disk(disk => copy disk.files) == files_before
   })
 }
+
+const sum_and_max_results = "submission,test,verdict\n1,kim/max/1.in,AC\n2,kim/sum/1.in,WA\n"
+
+fn with_saved_sum_and_max(scene: fn()) {
+  with_files([("results.csv", sum_and_max_results)], () => {
+    for name in ["max", "sum"] { write_saved(name, 1, 1) }
+    scene()
+  })
+}
+
+test "a saved problem that lacks any of its files is stopped" with scenarios {
+  with_saved_sum_and_max(() => {
+    file = each("renumbering.csv", "groups.txt", "01.in", "01.out")
+    remove_file("merged/max/{file}")
+    result = run_command("--translate results.csv merged")
+    expect result.exit_code == 1 and result.stderr.starts_with("max: stopped\n  merged/max")
+    expect result.stdout == "submission,test,verdict\n2,merged/sum/01.in,WA\n"
+  })
+}
+
+test "a stopped problem gives exit code 1, even if no submission needs it" with scenarios {
+  with_saved_sum_and_max(() => {
+    write_saved("min", 1, 1, "group all: 02\n")
+    expect run_command("--translate results.csv merged") == CommandResult {
+      exit_code: 1,
+      stdout: "submission,test,verdict\n1,merged/max/01.in,AC\n2,merged/sum/01.in,WA\n",
+      stderr: "min: stopped\n  merged/min/groups.txt: line 1: there's no test 02\n",
+    }
+  })
+}
+
+test "loose files and names that start with a dot don't matter to translating" with scenarios {
+  with_saved_sum_and_max(() => {
+    for path in [
+      "sum.zip", ".partial-tree1/01.in", "sum/.02.in", "sum/.old/02.in", "sum/notes.txt",
+    ] {
+      write_file("merged/{path}", "")
+    }
+
+    expect run_command("--translate results.csv merged") == CommandResult {
+      stdout: "submission,test,verdict\n1,merged/max/01.in,AC\n2,merged/sum/01.in,WA\n",
+    }
+  })
+}
+
+test "whichever call fails, no result is translated wrongly" with scenarios {
+  with_saved_sum_and_max(() => {
+    write_saved("sum", 1, 1, "group all 30: 01\n")
+    write_file("results.csv", sum_and_max_results.replace("WA", "AC"))
+    whole = run_command("--translate results.csv --scores merged")
+    expect whole.stdout.ends_with("\n1,max,100,100,\n2,sum,30,30,\n")
+
+    last = 100
+    call = each(0..=last)
+    main_host().edit_disk(disk => disk.failing_calls = [call])
+    result = run_command("--translate results.csv --scores merged")
+    expect result == whole or result.exit_code is 1 | 2
+    expect result.stdout.lines().all(line => whole.stdout.lines().has(line))
+    if call == last {
+      // So none was left out.
+      expect main_host().edit_disk(disk => not disk.failing_calls.is_empty())
+    }
+  })
+}
+
+test "a folder from a Mac is translated, and printed as the next table spells it" with scenarios {
+  with_files([], () => {
+    apart = unicode.nfd("덧셈")
+    write_saved(apart, 1, 1)
+    write_file("results.csv", "submission,test,verdict\n1,kim/{each("덧셈", apart[..])}/1.in,AC\n")
+    expect run_command("--translate results.csv merged").stdout
+      == "submission,test,verdict\n1,merged/{apart}/01.in,AC\n"
+    expect run_command("--translate results.csv --scores merged").stdout
+      .ends_with("\n1,덧셈,100,100,\n")
+    expect run_command("--out next merged").exit_code == 0
+    expect read_file("next/덧셈/renumbering.csv") is some(table)
+      and table.contains("\nmerged/{apart}/01.in,")
+  })
+}
+
+test "cells are quoted only where CSV needs it, and a report stays on one line" with scenarios {
+  with_saved_sum_and_max(() => {
+    write_file(
+      "results.csv",
+      """
+        "submission","test","verdict","a,b"
+        "=1","kim/sum/1.in"," AC","say ""two
+        lines"" now"
+        "2
+        3",gone,,
+        "2
+        3",gone too,,
+
+        """,
+    )
+    expect run_command("--translate results.csv merged") == CommandResult {
+      exit_code: 1,
+      stdout: """
+        submission,test,verdict,"a,b"
+        =1,merged/sum/01.in, AC,"say ""two
+        lines"" now"
+
+        """,
+      stderr: "results.csv: line 4: submission 2\u{fffd}3 is left out, since gone leads to no test\n",
+    }
+  })
+}

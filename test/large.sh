@@ -1,5 +1,6 @@
 #!/bin/sh
 # Merges more than a real contest has: 4,000 tests, 200 nested groups and a 100 MB input.
+# Translates a million results too.
 set -eu
 
 mkdir -p kim/many lee/many kim/huge lee/huge
@@ -31,6 +32,26 @@ END
 cmp kim/huge/1.in merged/huge/01.in
 cmp lee/many/output2000.txt merged/many/3000.out
 grep -qx 'group g200 1: @g199 1991..2000 2991..3000' merged/many/groups.txt
+
+# 250 submissions have a row for each old test, and fail only the last, which is in the last group.
+awk 'BEGIN {
+  print "submission,test,verdict,ms"
+  for (n = 2000; n > 0; n--) for (s = 1; s <= 250; s++) {
+    print s ",kim/many/" n ".in,AC," n
+    print s ",lee/many/input" n ".txt," (n == 2000 ? "WA" : "AC") ",0"
+  }
+}' > results.csv
+"$PROGRAM" --translate results.csv merged > translated
+[ "$(wc -l < translated)" = 750001 ]
+[ "$(sed -n 2p translated)" = '1,merged/many/0001.in,AC,1' ]
+[ "$(tail -n 1 translated)" = '250,merged/many/3000.in,WA,0' ]
+"$PROGRAM" --translate results.csv --scores merged > scores
+{ echo submission,problem,points,possible,to_judge; seq -f '%g,many,199,199,' 250; } | cmp - scores
+
+# A million submissions have one row each.
+{ echo submission,test,verdict; seq -f '%.0f,lee/huge/1.in,AC' 1000000; } > results.csv
+"$PROGRAM" --translate results.csv --scores merged > scores
+[ "$(grep -c ',huge,100,100,$' scores)" = 1000000 ]
 
 # Inputs that only differ after 300 MB are two tests. The files are sparse.
 mkdir -p park/tail

@@ -65,5 +65,31 @@ expect_exit 1 --out site/merged kim lee
 expect_text err '_1.zip may have tests for this problem'
 [ "$(cut -d, -f1 out)" = 'sum: already merged' ]
 
+# Results can name such paths, and what's printed is in the next merge's table.
+printf 'submission,test,verdict\n1,lee/%s/1.in,AC\n2,"lee/sum/%s,1.in",WA\n' "$cp949" "$cp949" > old.csv
+tar cf before.tar site old.csv
+expect_exit 0 --translate old.csv site/merged
+tar cf after.tar site old.csv
+cmp before.tar after.tar
+mv out new.csv
+expect_exit 0 --out next site/merged
+expect_exit 0 --translate new.csv next
+printf 'submission,test,verdict\n1,next/%s/01.in,AC\n2,next/sum/01.in,\n2,next/sum/02.in,WA\n' "$cp949" |
+  cmp - out
+
+# Lost output isn't taken for a submission that was left out.
+code=0
+"$PROGRAM" --translate old.csv next > /dev/full 2> err || code=$?
+[ "$code" = 101 ]
+
+# A pipe or a link in a merged folder stops only its own problem.
+mkdir next/pipe
+mkfifo next/pipe/renumbering.csv
+ln -s sum next/link
+expect_exit 1 --translate new.csv next
+expect_text err 'next/pipe: renumbering.csv is a pipe'
+expect_text err 'link: stopped'
+expect_text out '2,next/sum/02.in,WA'
+
 expect_exit 0 --help
 expect_text out usage
