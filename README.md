@@ -1,6 +1,6 @@
 # merge-tests
 
-Merges several authors' contest tests into one numbered set for each problem. It pairs inputs with answers across naming habits, keeps one copy of inputs that differ only in line endings, rewrites the scoring groups, and writes a table from the old tests to the new. A problem that has two answers for one input is stopped, and the others go on.
+Merges several authors' contest tests into one numbered set for each problem. It pairs inputs with answers across naming habits, keeps one copy of inputs that differ only in line endings, rewrites the scoring groups, and writes a table from the old tests to the new. A problem that has two answers for one input is stopped, and the others go on. It also translates old results to the merged tests.
 
     stet release -o out/merge-tests        # builds it
     out/merge-tests kim lee                # only checks and reports
@@ -36,6 +36,48 @@ lee/sum/input2.txt,lee/sum/output2.txt,02,hidden
 
 The tests are now merged/sum/01.in, 01.out and so on, in the order of the sources and then of their names. Each is the first copy of its input and answer, byte for byte. Only you can read the folder, since it has hidden tests. `merged` can be a source of a later merge, and if it comes first, its tests keep their numbers.
 
+## Translating old results
+`--translate` prints the site's results under the new numbers. It needs only a folder that `--out` saved, and changes no file. To go on with the example:
+
+```sh
+cat > results.csv <<END
+submission,test,verdict,ms
+7,kim/sum/1.in,AC,1
+7,kim/sum/2.in,AC,4
+8,kim/sum/2.in,AC,3
+8,lee/sum/input2.txt,RE,0
+8,lee/sum/input1.txt,TLE,2000
+END
+out/merge-tests --translate results.csv merged
+out/merge-tests --translate results.csv --scores merged
+```
+```text
+submission,test,verdict,ms
+7,merged/sum/01.in,AC,1
+7,merged/sum/02.in,AC,4
+7,merged/sum/03.in,,
+8,merged/sum/01.in,,
+8,merged/sum/02.in,,
+8,merged/sum/03.in,TLE,2000
+submission,problem,points,possible,to_judge
+7,sum,30,100,03
+8,sum,0,30,01 02
+```
+
+The header starts `submission,test,verdict`, and further columns are carried along. `test` is an old input's path as renumbering.csv has it, and an empty verdict means not judged. Each submission gets a row for every test of its problem. If the verdicts that it got on a test's old copies agree, the first is kept with its cells. If they differ, as 8's do on 02, or there are none, the cells are empty, and that test has to be judged.
+
+The output can be translated again after the next merge. Give that merge the folder by the same path, since `merged` and `/srv/merged` are spelled differently in its table.
+
+With `--scores`, `AC` is a pass and any other verdict is a failure. `points` is the total of the groups whose tests were all passed, and `possible` is that of the groups with no failure. `to_judge` lists those groups' tests that have no verdict. A group's tests include those of its inclusions. Only groups that have tests and are worth more than 0 count, and a problem with no such group is one group of all its tests, worth 100.
+
+| Exit code | When |
+|-|-|
+| 1 | A submission was left out whole, since a row leads to no test, to several, or to another problem than its first row. Or a problem was stopped, since its table or groups.txt is missing or faulty, or its table and its test files have different numbers. Each is reported on standard error, and the rest is printed. |
+| 2 | The results or the folder can't be read, the folder has no problems, the header is wrong, a row has no submission or the wrong number of cells, or the options don't go together. Only the reason is printed. |
+| 101, 141 | The output couldn't be written in full, or its pipe was closed. |
+
+Files directly in the merged folder, and names that start with a dot, are ignored. The tests' contents aren't read, so a merged test that was edited by hand keeps its old verdicts. The results are held in memory, which takes about 300 MB for a million rows.
+
 ## Files in no problem's folder
 Archives aren't unpacked. A file that's directly in a source is reported, with exit code 1, unless it's code or a document, or its name starts with a dot. It also stops every problem that it's named after, until you unpack it or move it away. That means that its name is the problem's, alone or followed by `.`, `_`, `-` or a space and then anything, ignoring case and how Hangul is composed. So sum.zip and SUM_tests.tar.gz stop sum, and summary.zip doesn't.
 
@@ -68,7 +110,7 @@ The file is optional, and `*` alone is every test. Separators don't matter in a 
 Groups of different names all stay, even subtask1 and subtask01. If no one author's groups.txt defines all those that are worth more than 0 points, the problem is still merged, and its last note gives the total: `the groups are worth 200 points in all, and no author has them all`.
 
 ## What's proved, and what's tested
-The proofs start from each author's tests and groups as they were read, and end at the list of files that's handed over to be saved. Files count as equal if their lines have the same SHA-256.
+The proofs of merging start from each author's tests and groups as they were read, and end at the list of files that's handed over to be saved. Files count as equal if their lines have the same SHA-256.
 
 **Proved, for any authors, tests and groups:**
 - A merge is refused exactly when there are no tests, equal inputs have different answers, or two authors give a group different points.
@@ -81,6 +123,13 @@ The proofs start from each author's tests and groups as they were read, and end 
 - The comparison of one file with an earlier merge's passes only if groups.txt or the table has the same bytes, or a test's file has the same fingerprint of its lines. That every file is compared is only tested.
 - The disk is only changed by the code that saves, and only after the check for overlap has passed for that `--out` and all the sources. That check itself is only tested.
 
+**Proved of translating,** from a submission's rows and the tables and groups as they were read:
+- A submission is left out exactly when its rows don't each lead to one test, all of one problem.
+- Otherwise it has a verdict for a new test exactly when it got that verdict, and no other, on the old tests that became it. The cells that are kept are those of the first such row.
+- Its list of rows has one for each test, in the order in which the tests were read, with the kept cells or with empty ones.
+- The groups that count are those that have tests, through inclusions of any depth, and are worth more than 0, or else the whole problem for 100. `points`, `possible` and `to_judge` are exactly what's said above of those groups. If there's nothing to judge, `points` equals `possible`.
+- The code that translates only reads files, and a run with `--translate` merges nothing.
+
 **Checked on every run:** the new groups.txt reads back as what was meant, by the program's own reader. Each file still has the same lines when it's copied. An author's groups.txt, and the names, sizes and times of the files, are the same before and after the tests are read. The runtime lets the program write only below `--out`.
 
 **Only tested:**
@@ -88,4 +137,5 @@ The proofs start from each author's tests and groups as they were read, and end 
 - Saving: copying the listed files, and recognizing an earlier merge, which is tried with each byte of its group list and table changed. Simulations check that a problem's folder is whole or absent after a kill, a power cut or a failing disk, and try two runs at once, and an author who edits, moves or adds files during a run.
 - The report, including the total of points, the exit code, and that one problem's stop leaves the others alone.
 - Whole runs are compared with a plain model, which draws two problems from three authors, with contradictions, points, archives, documents, subfolders, seven naming habits, ranges, `*` and tests named by their files.
-- Scripts try links, pipes, 4,000 tests and inputs of up to 300 MB on a real disk.
+- Translating: reading the results and the merged folder, including how Hangul is composed and which problems are stopped; passing each submission's rows and its problem's groups to the proved code; writing the CSV; the messages and the exit code. Whole runs are compared with the plain model, with `--scores` and without, and a failure is tried at each read.
+- Scripts try links, pipes, 4,000 tests, a million results and inputs of up to 300 MB on a real disk.
