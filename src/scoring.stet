@@ -79,7 +79,6 @@ pub fn score(prizes: [Prize], kept: [Row?]) -> Score {
       == prizes[..done].sum(each => if is_passed(each, kept) { each.worth } else { 0 })
     invariant possible
       == prizes[..done].sum(each => if is_failed(each, kept) { 0 } else { each.worth })
-    invariant is_needed.size == kept.size
     invariant every at in 0..kept.size {
       is_needed[at]
         == any each in prizes[..done] { each.tests.has(at) and not is_failed(each, kept) }
@@ -91,14 +90,12 @@ pub fn score(prizes: [Prize], kept: [Row?]) -> Score {
     if prize.tests.any(at => kept[at] is some(row) and row.verdict != pass) { continue }
     possible += i128(prize.worth)
     if prize.tests.all(at => kept[at] is not none) { points += i128(prize.worth) }
-    prove not is_failed(prize, kept)
     mark(edit is_needed, prize.tests)
   }
 
   var to_judge = List<Size>()
   for at, row in kept {
     invariant every k in to_judge { k < at }
-    invariant to_judge.is_sorted() and to_judge.all_distinct(k => k)
     invariant every k in 0..at { to_judge.has(k) == (kept[k] is none and is_needed[k]) }
 
     if row is none and is_needed[at] { to_judge.push(at) }

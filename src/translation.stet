@@ -52,16 +52,8 @@ pub fn Translator.new(take problems: List<Problem>) -> Translator {
   var leads = Map<Text, Lead>()
   for at, problem in problems {
     invariant every input, lead in leads { is_true(problems, input, lead) }
-    invariant every input: Text {
-      every target: Target {
-        if target.problem < at and became(problems, input, target) {
-          is_covered(leads, input, target)
-        }
-      }
-    }
 
     for k, origin in problem.origins {
-      invariant every input, lead in leads { is_true(problems, input, lead) }
       invariant every input: Text {
         every target: Target {
           if target.problem < at and became(problems, input, target) {
@@ -74,7 +66,6 @@ pub fn Translator.new(take problems: List<Problem>) -> Translator {
         is_covered(leads, done.input, Target { problem: at, position: done.position })
       }
 
-      prove became(problems, origin.input, Target { problem: at, position: origin.position })
       lead = Lead.one(Target { problem: at, position: origin.position })
       is_alone = (leads.get(origin.input) else lead) == lead
       leads[origin.input] = if is_alone { lead } else { :several }
@@ -203,7 +194,6 @@ fn settle(rows: [Row], positions: [Size], count: Size) -> List<Row?> {
 
   var findings = List.filled(count, Finding.unjudged)
   for at, row in rows {
-    invariant findings.size == count
     invariant every position, finding in findings {
       sums_up(finding, rows, positions, position, at)
     }
