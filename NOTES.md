@@ -1,7 +1,10 @@
 # Notes
 
 ## Open questions about the spec
-None.
+The ticket for `--ignore` leaves out any file that fits a pattern, but doesn't name rules 1, 5 and 8. Where they clash, the rules are kept.
+- Should a pattern be able to drop a whole test? For now it can't (rule 5). If patterns fit both an input and an answer of one name, as `2.*` does, the problem is stopped.
+- Should it be able to drop two files that only differ in their input and answer folders? For now that stops the problem, for in/3.html and out/3.html (rule 8), and also for files that aren't code or documents. in/2.csv and out/2.csv may well be a test (rule 5), and the program can't tell them from backups such as in/1.txt~ and out/1.txt~.
+- Should it be able to drop the groups? For now it can't (rule 1). A problem's groups.txt that fits a pattern, such as `*.txt`, is still read, unless it has nothing but examples, comments and blank lines. Such a one is left out as the ticket says, so its examples become hidden.
 
 ## Rules that must always hold
 1. Each scoring group covers exactly the same distinct inputs as before.
@@ -15,6 +18,7 @@ None.
 9. "Already merged" is only said of a folder with the same tests, groups, examples and table.
 10. Translating never invents a result. A translated submission has a verdict for a new test exactly when it got that verdict, and no other, on the old tests that became it. It gets points only for groups whose every test it passed.
 11. Translating changes no file.
+12. Every file that a pattern leaves out of a merge is named in that problem's report.
 
 ## Other rules
 - The folder layout, groups.txt and renumbering.csv are our own formats, as README.md gives them.
@@ -42,6 +46,13 @@ None.
 - If the output already has a problem with the same files, it's reported as already merged. If they differ, the problem is stopped and the folder is left alone.
 - `--out` and a source can't be inside one another. Runs with the same `--out` take turns.
 - A killed run may leave a private folder whose name starts with .partial-tree in the output. The next run removes it.
+
+## Other rules of `--ignore`
+- The files that patterns leave are paired as if the others weren't there. So `*.out` settles a choice between 1.out and 1.ans, but if it takes a test's only answer, the problem is stopped, and the reason names that file.
+- A stopped problem has no note of what would have been left out, as with code and documents.
+- A file that's left out needn't be readable, unless it's the problem's groups.txt. But like any other, it stops its problem if it changes while the folder is being read.
+- Case is ignored letter by letter, so `ß` doesn't fit `ss`. A `*` never stands for part of a Hangul syllable, so `세*` doesn't fit 셈.txt.
+- The argument after `--ignore` is always the pattern, even if it starts with a dash. It needn't be UTF-8.
 
 ## Other rules of translating
 - Submissions and verdicts are compared exactly, and no cell is trimmed. So `ac` and `AC ` are failures. A test's path only ignores how Hangul is composed.
