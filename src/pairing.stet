@@ -1,16 +1,17 @@
 // Pairs the files in one author's folder for a problem into tests.
-import ./names { Outline }
+import ./names { Kind, Outline }
 import ./refusal { Refusal }
 
 // The paths are relative to the folder.
 pub data Pair { name: Text, input: Text, answer: Text }
 
-// The pairs are in the order of their names. Each path is in one pair, or is an accessory.
+// The pairs are in the order of their names. Each path is in one pair, or is an accessory: code, a
+// document or an ignored file.
 pub data Pairing { pairs: List<Pair>, accessories: List<Text> }
 
 type Candidates { inputs: List<Text> = [], answers: List<Text> = [] }
 
-pub fn pair_files(paths: [Text]) -> Pairing {
+pub fn pair_files(paths: [Text], ignored: Set<Text> = Set()) -> Pairing {
   // No file is passed over.
   claim if succeeds {
     every path in paths {
@@ -19,12 +20,30 @@ pub fn pair_files(paths: [Text]) -> Pairing {
     }
   }
 
-  // Only code and documents are left out.
+  // Just code, documents and the ignored files are left out, once each and in their order.
   claim if succeeds {
-    every path in result.accessories { names.classify(path) == :accessory }
+    result.accessories
+      == paths.filter(path => ignored.has(path) or names.classify(path) == :accessory)
   }
 
-  // No two of those may be a test.
+  // No ignored file is in a test.
+  claim if succeeds {
+    every pair in result.pairs { not ignored.has(pair.input) and not ignored.has(pair.answer) }
+  }
+
+  // Whatever is ignored, an input and an answer of one name leave a test of that name.
+  claim if succeeds {
+    every input in paths {
+      every answer in paths {
+        if names.classify(input) is :test_file(:input, name)
+            and names.classify(answer) == :test_file(:answer, name) {
+          any pair in result.pairs { pair.name == name }
+        }
+      }
+    }
+  }
+
+  // No two files that are left out may be a test by their folders.
   claim if succeeds {
     every a in result.accessories {
       every b in result.accessories { not may_be_a_test(a, b) }
@@ -47,10 +66,14 @@ pub fn pair_files(paths: [Text]) -> Pairing {
   for at, path in paths {
     invariant every name, found in by_name {
       (every input in found.inputs {
-        paths.has(input) and names.classify(input) == :test_file(:input, name)
+        paths.has(input)
+          and not ignored.has(input)
+          and names.classify(input) == :test_file(:input, name)
       })
         and every answer in found.answers {
-          paths.has(answer) and names.classify(answer) == :test_file(:answer, name)
+          paths.has(answer)
+            and not ignored.has(answer)
+            and names.classify(answer) == :test_file(:answer, name)
         }
     }
 
@@ -59,6 +82,11 @@ pub fn pair_files(paths: [Text]) -> Pairing {
         accessories.has(done)
           or any _, found in by_name { found.inputs.has(done) or found.answers.has(done) }
       }
+    }
+
+    if ignored.has(path) {
+      accessories.push(path)
+      continue
     }
 
     match names.classify(path) {
@@ -70,6 +98,7 @@ pub fn pair_files(paths: [Text]) -> Pairing {
   }
 
   var pairs = List<Pair>()
+  ignored_by_kind = paths.filter(path => ignored.has(path)).group_by(path => names.classify(path))
   test_names = by_name.keys().sorted_by(key => names.sort_key(key))
   spec had_reasons = not reasons.is_empty()
   for at, name in test_names {
@@ -85,8 +114,12 @@ pub fn pair_files(paths: [Text]) -> Pairing {
     found = by_name[name]
     match (found.inputs[..], found.answers[..]) {
       ([input], [answer]) => pairs.push(Pair { name, input, answer })
-      ([input], []) => reasons.push("the input {input} has no answer")
-      ([], [answer]) => reasons.push("the answer {answer} has no input")
+      ([input], []) => reasons.push(
+        "the input {input} has no answer" + but_for(ignored_by_kind.get(:test_file(:answer, name)))
+      )
+      ([], [answer]) => reasons.push(
+        "the answer {answer} has no input" + but_for(ignored_by_kind.get(:test_file(:input, name)))
+      )
       else => reasons.push(
         "test {name} needs one input and one answer, but has the inputs [{found.inputs.join(", ")}]"
           + " and the answers [{found.answers.join(", ")}]"
@@ -94,9 +127,37 @@ pub fn pair_files(paths: [Text]) -> Pairing {
     }
   }
 
-  reasons.append(describe_mirrored(accessories))
+  reasons.append(
+    Set.of(describe_ignored_tests(ignored_by_kind) + describe_mirrored(accessories)).keys()
+  )
   if not reasons.is_empty() { fail Refusal { reasons } }
   Pairing { pairs, accessories }
+}
+
+fn but_for(ignored: [Text]?) -> Text {
+  if ignored is some(paths) { ", since --ignore leaves out {paths.join(", ")}" } else { "" }
+}
+
+// Ignoring both 2.in and 2.out would lose a test, which may hide an example or dispute an answer.
+fn describe_ignored_tests(ignored: Map<Kind, List<Text>>) -> List<Text> {
+  var reasons = List<Text>()
+  for kind, inputs in ignored {
+    if kind is :test_file(:input, name)
+        and ignored.get(:test_file(:answer, name)) is some(answers) {
+      reasons.push(describe_possible_test(inputs[0], answers[0]))
+    }
+  }
+
+  reasons
+}
+
+fn describe_possible_test(path: Str, other: Str) -> Text {
+  both = [path, other].sorted().join(" and ")
+  if names.classify(path) is :accessory {
+    "{both} may be a test, but are named as code or documents: rename them or move them away"
+  } else {
+    "{both} may be a test, so --ignore can't leave them out: narrow the pattern or move them away"
+  }
 }
 
 spec fn may_be_a_test(a: Str, b: Str) -> Bool {
@@ -112,12 +173,7 @@ fn describe_mirrored(paths: [Text]) -> List<Text> {
   }
 
   files = paths.filter_map(path => Accessory { path, outline: try names.outline(path) })
-  reasons = with_mirrors(files).map(((path, other)) => {
-    both = [path[..], other[..]].sorted().join(" and ")
-    "{both} may be a test, but are named as code or documents: rename them or move them away"
-  })
-
-  Set.of(reasons).keys()
+  with_mirrors(files).map(((path, other)) => describe_possible_test(path, other))
 }
 
 // The path of each file that mirrors another, with that of the first such.

@@ -141,3 +141,48 @@ test "nor are they in any folders that mean input and answer" {
   file = each("1.py", "a.ini", "my_thumbs.db", "readme", "problem.json", "input.tex")
   expect pair_files(["{input}/{file}", "{answer}/{file}"]) fails Refusal { .. }
 }
+
+// The paths that start with ! are ignored.
+fn pair_words(words: Str) -> Pairing {
+  pair_files(
+    words.words().map(word => Text(word.trim_prefix("!"))),
+    Set.of(words.words().filter_map(word => Text(try word.strip_prefix("!")))),
+  )
+}
+
+test "ignored files are left out among the code and documents, whatever they look like" {
+  expect pair_words("1.ans !1.desc 1.in !1.out !7 !a.out gen.py !input1.bak !sol.py") == Pairing {
+    pairs: [Pair { name: "1", input: "1.in", answer: "1.ans" }],
+    accessories: ["1.desc", "1.out", "7", "a.out", "gen.py", "input1.bak", "sol.py"],
+  }
+}
+
+test "a file whose only partner is ignored is reported with it" {
+  expect pair_words("!1.in 1.out a.in !a.out 2.in") fails Refusal {
+    reasons: [
+      "the answer 1.out has no input, since --ignore leaves out 1.in",
+      "the input 2.in has no answer",
+      "the input a.in has no answer, since --ignore leaves out a.out",
+    ],
+  }
+}
+
+test "two files that may be a test can't both be ignored, and are reported once" {
+  (first, second) = each(
+    ("2.in", "2.out"),
+    ("01", "01.a"),  // The test 1 that's left may have another input.
+    ("in/2.txt", "out/2.txt"),
+    ("in/2.csv", "out/2.csv"),
+  )
+  reason = "may be a test, so --ignore can't leave them out: narrow the pattern or move them away"
+  expect pair_words("1.in 1.out !{first} !{second}") fails Refusal {
+    reasons: ["{first} and {second} {reason}"],
+  }
+}
+
+test "ignoring two documents that may be a test doesn't let them pass" {
+  reason = "may be a test, but are named as code or documents: rename them or move them away"
+  expect pair_words("1.in 1.out !in/3.html !out/3.html") fails Refusal {
+    reasons: ["in/3.html and out/3.html {reason}"],
+  }
+}
