@@ -41,8 +41,7 @@ type Line { number: Int, heading: Heading?, members: List<Text> }
 
 // The result refers to each test by its position in the catalog.
 pub fn parse(contents: [u8], catalog: Catalog) -> GroupList {
-  text = contents.utf8() else fail Refusal.of("it has to be saved as UTF-8")
-  lines = parse_lines(text.trim_prefix("\u{feff}").replace("\r\n", "\n").replace("\r", "\n"))
+  lines = parse_lines(contents)
 
   var list = GroupList {}, by_key = Map<Text, Size>(), reasons = List<Text>()
   for line in lines {
@@ -77,7 +76,16 @@ pub fn parse(contents: [u8], catalog: Catalog) -> GroupList {
   list
 }
 
-fn parse_lines(text: Str) -> List<Line> {
+// A line that can't be understood may have been meant as a group.
+pub fn has_only_examples(contents: [u8]) -> Bool {
+  lines = parse_lines(contents) catch _ { return false }
+  lines.all(line => line.heading is none)
+}
+
+fn parse_lines(contents: [u8]) -> List<Line> {
+  decoded = contents.utf8() else fail Refusal.of("it has to be saved as UTF-8")
+  text = decoded.trim_prefix("\u{feff}").replace("\r\n", "\n").replace("\r", "\n")
+
   var lines = List<Line>(), reasons = List<Text>()
   for at, written in text.lines() {
     number = at + 1

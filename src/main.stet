@@ -6,6 +6,7 @@ import printf
 import unicode
 import ./layout
 import ./output { Output }
+import ./patterns { Patterns }
 import ./refusal { Refusal }
 import ./merge { Merged }
 import ./results { Results }
@@ -21,17 +22,25 @@ import ./translation { Translator }
 data Options {
   sources: Folders,
   out: cli.File?,  // where to save a folder for each problem. Without it, they're only checked
+  // leave out a problem's files that have such a name, where * is any characters. May be repeated
+  ignore: List<cli.AnyText>,
   translate: cli.File?,  // print these results under the merged tests' numbers, and merge nothing
   scores: Bool,  // with --translate, print each submission's points and the tests to judge instead
 }
   where translate is none or out is none, "--translate can't be used with --out",
     translate is none or sources.size == 1, "--translate takes one merged folder",
-    translate is not none or not scores, "--scores needs --translate"
+    translate is not none or not scores, "--scores needs --translate",
+    translate is none or ignore.is_empty(), "--translate can't be used with --ignore",
+    ignore.all(pattern => not pattern.text().is_empty()), "--ignore can't take an empty pattern",
+    ignore.all(pattern => not pattern.text().has('/')), "--ignore takes a file's name, without a /"
 
 type Folders = List<cli.File> where it.size > 0
 
 Options is cli.Cli {
-  sources as "SOURCE", out as "-o --out FOLDER", translate as "--translate RESULTS"
+  sources as "SOURCE",
+  out as "-o --out FOLDER",
+  ignore as "--ignore PATTERN",
+  translate as "--translate RESULTS"
 }
 
 // A reason why no problem can be merged, or no result translated.
@@ -56,7 +65,7 @@ fn run(options: Options) -> Bool {
   }
 
   // Each problem is merged from all the places that were found for it.
-  claim before merge_problem(_, _, problem, places) {
+  claim before merge_problem(_, _, problem, places, _) {
     last sources.survey returned found and found.problems.get(problem) == places
   }
 
@@ -72,9 +81,10 @@ fn run(options: Options) -> Bool {
   }
 
   out: Output? = if options.out is some(folder) { Output.open(folder.path()) } else { none }
+  ignore = Patterns(options.ignore.map(pattern => pattern.text()))
   var is_complete = survey.strays.is_empty()
   for problem in survey.problems.keys().sorted() {
-    merge_problem(out, authors, problem, survey.problems[problem]) catch e {
+    merge_problem(out, authors, problem, survey.problems[problem], ignore) catch e {
       report_stop(problem, match e {
         Refusal(refusal) => refusal.reasons
         io.Error(failure) => [failure.unquoted()]
@@ -101,7 +111,7 @@ fn refuse_overlap(out: Path, folders: [cli.File]) {
   }
 }
 
-fn merge_problem(out: Output?, authors: [Source], problem: Str, places: [Place]) {
+fn merge_problem(out: Output?, authors: [Source], problem: Str, places: [Place], ignore: Patterns) {
   // Nothing is saved for a problem that couldn't be read in full, or whose merge was stopped.
   claim before Output.save(_, _, _, _) {
     sources.read_problem returned _ and merge.merge returned _
@@ -114,7 +124,7 @@ fn merge_problem(out: Output?, authors: [Source], problem: Str, places: [Place])
 
   // What's saved is the layout of the merge of all that was read, under the problem's own name.
   claim before merge.merge(contributions) {
-    last sources.read_problem(_, asked) returned found
+    last sources.read_problem(_, asked, _) returned found
       and asked == places
       and identical(found, contributions)
   }
@@ -136,7 +146,7 @@ fn merge_problem(out: Output?, authors: [Source], problem: Str, places: [Place])
 
   claim never uses files except [files.read, Output.save, Output.sync]
 
-  merged = merge.merge(sources.read_problem(authors, places))
+  merged = merge.merge(sources.read_problem(authors, places, ignore))
   outcome = if out is some(folder) {
     deliver(folder, authors, problem, merged)
   } else {

@@ -9,6 +9,7 @@ import ./merge { Contribution, SourceFile, SourceTest }
 import ./names
 import ./numbering { OldTest }
 import ./pairing { Pair }
+import ./patterns { Patterns }
 import ./refusal { Refusal }
 import ./saved
 import ./selectors { Catalog }
@@ -77,7 +78,7 @@ fn is_clutter(path: Str) -> Bool {
 
 // Reads every author's part of a problem. If one part can't be read, the problem is refused, since
 // that part might hide a test or contradict an answer.
-pub fn read_problem(sources: [Source], places: [Place]) -> List<Contribution> {
+pub fn read_problem(sources: [Source], places: [Place], ignore: Patterns) -> List<Contribution> {
   // No author is left out.
   claim if succeeds {
     result.size == places.size and Source.read_contribution never failed
@@ -91,17 +92,19 @@ pub fn read_problem(sources: [Source], places: [Place]) -> List<Contribution> {
   // Each part is what was read from its own place, in that place's source.
   claim if succeeds {
     every at, place in places {
-      any Source.read_contribution(_, asked) returned found {
+      any Source.read_contribution(_, asked, _) returned found {
         asked == place and identical(found, result[at])
       }
     }
   }
 
-  claim before Source.read_contribution(author, place) { author.name == sources[place.source].name }
+  claim before Source.read_contribution(author, place, _) {
+    author.name == sources[place.source].name
+  }
 
   var contributions = List<Contribution>(), reasons = List<Text>()
   for place in places {
-    contributions.push(sources[place.source].read_contribution(place)) catch e {
+    contributions.push(sources[place.source].read_contribution(place, ignore)) catch e {
       match e {
         Refusal(refusal) => reasons.extend(refusal.reasons)
         io.Error(failure) => reasons.push(failure.unquoted())
@@ -113,7 +116,7 @@ pub fn read_problem(sources: [Source], places: [Place]) -> List<Contribution> {
   contributions
 }
 
-fn Source.read_contribution(self, place: Place) -> Contribution {
+fn Source.read_contribution(self, place: Place, ignore: Patterns) -> Contribution {
   claim if place.is_stray { fails }
 
   shown = @shown(place.name)
@@ -124,8 +127,9 @@ fn Source.read_contribution(self, place: Place) -> Contribution {
   folder = @folder.subfolder(place.name)
   listed = entries_in(folder)
   paths = regular_files(listed) catch refusal { fail refusal.about(shown) }
-  list_name = paths.first_where(path => path.equals_no_case_ascii(group_list.file_name))
-  paired = pairing.pair_files(paths.filter(path => path != list_name)) catch refusal {
+  ignored = Set.of(paths.filter(path => ignore.fit(path) and not may_hold_groups(folder, path)))
+  list_name = paths.first_where(path => is_group_list(path) and not ignored.has(path))
+  paired = pairing.pair_files(paths.filter(path => path != list_name), ignored) catch refusal {
     fail refusal.about(shown)
   }
 
@@ -167,6 +171,13 @@ fn Source.read_contribution(self, place: Place) -> Contribution {
     groups: list.groups,
     accessories: paired.accessories,
   }
+}
+
+fn is_group_list(path: Str) -> Bool { path.equals_no_case_ascii(group_list.file_name) }
+
+// No pattern leaves such a file out, since its groups have to cover the same inputs as before.
+fn may_hold_groups(folder: io.Folder, path: Str) -> Bool {
+  is_group_list(path) and not group_list.has_only_examples(folder.read(path))
 }
 
 // The problems of a source that `--out` saved. A link may stand for one, so it's listed too.
