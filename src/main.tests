@@ -1094,6 +1094,35 @@ test "a list with no groups is left out as any file is" with scenarios {
   })
 }
 
+test "a merge with patterns agrees with a plain model" (littered: model.Littered) with scenarios {
+  set_time_limit(120s)
+  scenarios.run(main, autostart: false, () => {
+    littered.write()
+    sources_before = files_outside_output()
+    result = run_command("{littered.options()} -o out kim lee park")
+
+    is_merged = littered.expect_outcome(result)
+    expect names_in("out").size == if is_merged { 1 } else { 0 }
+    expect result.exit_code == if is_merged { 0 } else { 1 }
+    expect files_outside_output() == sources_before
+  })
+}
+
+test "whichever call fails, a list that fits a pattern keeps its groups" with scenarios {
+  set_time_limit(120s)
+  with_authors(() => {
+    whole = run_command("kim lee")
+    call = each(0..=last_call)
+    main_host().edit_disk(disk => disk.failing_calls = [call])
+    result = run_command("--ignore groups.txt kim lee")
+    expect result == whole or (result.exit_code != 0 and result.stdout.is_empty())
+    if call == last_call {
+      // So none was left out.
+      expect main_host().edit_disk(disk => not disk.failing_calls.is_empty())
+    }
+  })
+}
+
 // The rest is about --translate.
 
 const site_and_lee = [

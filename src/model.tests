@@ -333,6 +333,98 @@ fn Problem.expect_saved(self, name: Str) {
   expect read_file("out/{name}/renumbering.csv") == rows
 }
 
+// This is the model of --ignore.
+
+// The pattern is `start*end`. The last two may also fit a test's files or the group list.
+table Wildcard | start: Str | end: Str {
+  notes        | "NOTES"    | ""
+  descriptions | ""         | ".desc"
+  backups      | ""         | "~"
+  program      | "a."       | "out"
+  pages        | ""         | ".html"
+  list         | "groups"   | ".txt"
+  texts        | ""         | ".txt"
+  tenth        | "10"       | ""
+}
+
+// Each stops its problem unless it's ignored, and is mostly given a pattern.
+table Litter | path: Str       | wildcard: Wildcard {
+  notes      | "old/Notes.txt" | :notes
+  about      | "9.desc"        | :descriptions
+  backup     | "in/09.txt~"    | :backups
+  program    | "a.out"         | :program
+}
+
+data Dropping { author: Draw, litter: Litter, pattern: Draw }
+
+pub type Littered { problem: Problem, droppings: Few<Dropping>, others: Few<Wildcard> }
+
+fn Littered.wildcards(self) -> List<Wildcard> {
+  @droppings
+      .filter(dropping => not is_slip(dropping.pattern))
+      .map(dropping => dropping.litter.wildcard)
+    + @others
+}
+
+pub fn Littered.options(self) -> Text {
+  @wildcards().map(wildcard => "--ignore '{wildcard.start}*{wildcard.end}'").join(" ")
+}
+
+fn Littered.fits(self, path: Str) -> Bool {
+  name = (path.cut_last('/').1 else path).lower_ascii()
+  @wildcards().any(wildcard => {
+    name.strip_prefix(wildcard.start.lower_ascii()) is some(rest) and rest.ends_with(wildcard.end)
+  })
+}
+
+fn Littered.litter_of(self, author: Int) -> List<Text> {
+  theirs = @droppings.filter(dropping => dropping.author % 3 == author)
+  Set.of(theirs.map(dropping => Text(dropping.litter.path))).keys()
+}
+
+// The problem is called p.
+pub fn Littered.write(self) {
+  @problem.write("p")
+  for at, (source, _) in @problem.authors() {
+    for path in @litter_of(at) { write_file("{source}/p/{path}", "litter") }
+  }
+}
+
+fn Littered.drops_list_of(self, author: Author) -> Bool {
+  @fits("groups.txt") and author.defined().is_empty() and author.cases.any(case => case.is_public)
+}
+
+// The author as the merge should see them.
+fn Littered.seen(self, author: Author) -> Author {
+  if not @drops_list_of(author) { return author }
+  Author { ..author, cases: author.cases.map(case => Case { ..case, is_public: false }) }
+}
+
+pub fn Littered.expect_outcome(self, result: CommandResult) -> Bool {
+  var to_blame = List<Text>(), notes = List<Text>()
+  for at, (source, author) in @problem.authors() {
+    test_files = author.written().flat_map(written => [written.input_path, written.answer_path])
+    to_blame.append(test_files.filter(path => @fits(path)))
+    to_blame.append(@litter_of(at).filter(path => not @fits(path)))
+
+    var left_out = @litter_of(at) + ["in/3.html", "out/4.html"]
+    if @drops_list_of(author) { left_out.push("groups.txt") }
+    notes.push("  {source}/p: left out, as no part of a test: {left_out.sorted().join(", ")}")
+  }
+
+  if not to_blame.is_empty() {
+    expect result.stdout.is_empty() and to_blame.all(path => result.stderr.contains(path))
+    return false
+  }
+
+  seen = Problem { kim: @seen(@problem.kim), lee: @seen(@problem.lee), park: @seen(@problem.park) }
+  if not seen.expect_outcome("p", result) { return false }
+
+  expect result.stdout.lines().filter(line => line.contains("left out")).map(line => Text(line))
+    == notes
+  true
+}
+
 // The rest is the model of --translate. It goes by each test's input, and never reads a table.
 
 type Verdict = unjudged | passed | passed_too | wrong | late
