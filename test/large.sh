@@ -72,3 +72,13 @@ code=0
 [ "$code" = 1 ]
 [ "$(grep -c '^  choi/loose_.* unpack it' reasons)" = 5000 ]
 [ "$(grep -c '^  choi/pages: in/.* and out/' reasons)" = 5000 ]
+
+# 1,000 patterns leave out 20,000 files, and each is named once.
+mkdir -p jung/odd
+echo 1 | tee jung/odd/1.in > jung/odd/1.out
+seq -f 'jung/odd/%g.desc' 20000 | xargs touch
+seq -f '--ignore=*%g.DESC' 999 -1 0 |
+  xargs "$PROGRAM" --out merged jung > report
+sed -n 's/^  jung.odd: left out, as no part of a test: //p' report | tr -d ' ' | tr , '\n' > named
+seq -f '%g.desc' 20000 | LC_ALL=C sort | cmp - named
+[ "$(ls merged/odd | xargs)" = '01.in 01.out groups.txt renumbering.csv' ]

@@ -91,5 +91,16 @@ expect_text err 'next/pipe: renumbering.csv is a pipe'
 expect_text err 'link: stopped'
 expect_text out '2,next/sum/02.in,WA'
 
+# A pattern can be in CP949 too, and doesn't apply to a pipe.
+mkdir -p choi/sum
+cp kim/sum/1.in kim/sum/1.out choi/sum
+touch "choi/sum/$cp949.txt" 'choi/sum/a\b?'
+expect_exit 0 --ignore "$cp949*" --ignore '*\b?' choi
+expect_text out 'choi/sum: left out, as no part of a test: a\b?, '
+mkfifo choi/sum/queue
+expect_exit 1 --ignore "$cp949*" --ignore '*\b?' --ignore queue choi
+expect_text err 'choi/sum: queue is a pipe'
+
 expect_exit 0 --help
 expect_text out usage
+expect_text out '--ignore PATTERN'
