@@ -73,6 +73,13 @@ spec fn has_contradiction(tests: [SourceTest]) -> Bool {
   }
 }
 
+spec fn names_left_out(note: Str, contribution: Contribution) -> Bool {
+  note
+    == contribution.folder
+      + ": left out, as no part of a test: "
+      + contribution.accessories.join(", ")
+}
+
 pub fn merge(contributions: [Contribution]) -> Merged {
   // What Merged claims is about every test of every author.
   claim if succeeds { result.olds == all_tests(contributions) }
@@ -112,6 +119,14 @@ pub fn merge(contributions: [Contribution]) -> Merged {
           or result.olds[result.numbering.tests[at].origin].contents.input
             != old_test.contents.input
       }
+    }
+  }
+
+  // Whatever was left out of an author's folder is named in a note.
+  claim if succeeds {
+    every contribution in contributions {
+      contribution.accessories.is_empty()
+        or any note in result.notes { names_left_out(note, contribution) }
     }
   }
 
@@ -214,6 +229,10 @@ fn ungrouped_tests(olds: [SourceTest], numbered: Numbering, list: GroupList) -> 
 }
 
 fn accessories_left_out(contributions: [Contribution]) -> List<Text> {
+  claim every contribution in contributions {
+    contribution.accessories.is_empty() or any note in result { names_left_out(note, contribution) }
+  }
+
   contributions.filter_map(contribution => {
     if contribution.accessories.is_empty() { return none }
     "{contribution.folder}: left out, as no part of a test: {contribution.accessories.join(", ")}"

@@ -84,6 +84,10 @@ pub fn pair_files(paths: [Text], ignored: Set<Text> = Set()) -> Pairing {
       }
     }
 
+    invariant every done in paths[..at] {
+      if not ignored.has(done) and names.classify(done) is :test_file(_, name) { by_name.has(name) }
+    }
+
     if ignored.has(path) {
       accessories.push(path)
       continue
@@ -100,6 +104,8 @@ pub fn pair_files(paths: [Text], ignored: Set<Text> = Set()) -> Pairing {
   var pairs = List<Pair>()
   ignored_by_kind = paths.filter(path => ignored.has(path)).group_by(path => names.classify(path))
   test_names = by_name.keys().sorted_by(key => names.sort_key(key))
+  prove test_names.all_distinct(name => name)
+  prove every name, _ in by_name { test_names.has(name) }
   spec had_reasons = not reasons.is_empty()
   for at, name in test_names {
     invariant if reasons.is_empty() {
@@ -131,6 +137,21 @@ pub fn pair_files(paths: [Text], ignored: Set<Text> = Set()) -> Pairing {
     Set.of(describe_ignored_tests(ignored_by_kind) + describe_mirrored(accessories)).keys()
   )
   if not reasons.is_empty() { fail Refusal { reasons } }
+  prove every path in paths {
+    if ignored.has(path) { ignored_by_kind.has(names.classify(path)) }
+  }
+
+  prove pairs.size == test_names.size and every k, pair in pairs { pair.name == test_names[k] }
+  prove every name, _ in by_name {
+    any pair in pairs { pair.name == name }
+  }
+
+  prove every path in paths {
+    if not ignored.has(path) and names.classify(path) is :test_file(_, name) {
+      any pair in pairs { pair.name == name }
+    }
+  }
+
   Pairing { pairs, accessories }
 }
 
@@ -140,6 +161,12 @@ fn but_for(ignored: [Text]?) -> Text {
 
 // Ignoring both 2.in and 2.out would lose a test, which may hide an example or dispute an answer.
 fn describe_ignored_tests(ignored: Map<Kind, List<Text>>) -> List<Text> {
+  claim if result.is_empty() {
+    every kind, _ in ignored {
+      not (kind is :test_file(:input, name) and ignored.has(:test_file(:answer, name)))
+    }
+  }
+
   var reasons = List<Text>()
   for kind, inputs in ignored {
     if kind is :test_file(:input, name)

@@ -119,6 +119,11 @@ pub fn read_problem(sources: [Source], places: [Place], ignore: Patterns) -> Lis
 fn Source.read_contribution(self, place: Place, ignore: Patterns) -> Contribution {
   claim if place.is_stray { fails }
 
+  // All that pairing left out is passed on, to be named in the report.
+  claim if succeeds {
+    last pairing.pair_files returned found and found.accessories == result.accessories
+  }
+
   shown = @shown(place.name)
   if place.is_stray {
     fail Refusal.of("{shown} may have tests for this problem: unpack it or move it away")
