@@ -78,6 +78,26 @@ With `--scores`, `AC` is a pass and any other verdict is a failure. `points` is 
 
 Files directly in the merged folder, and names that start with a dot, are ignored. The tests' contents aren't read, so a merged test that was edited by hand keeps its old verdicts. The results are held in memory, which takes about 300 MB for a million rows.
 
+## Ignoring odd files
+A file such as notes.txt, 1.in~ or a.out beside the tests stops its problem. `--ignore PATTERN` leaves it out instead. Give it any number of times, with or without `--out`. To go on with the example:
+
+```sh
+touch kim/sum/1.desc kim/sum/gen.py kim/sum/notes.txt
+out/merge-tests --ignore notes.txt --ignore '*.desc' --out merged kim lee
+```
+```text
+sum: already merged, 3 tests from 4, 1 example, 2 groups
+  kim/sum: left out, as no part of a test: 1.desc, gen.py, notes.txt
+```
+
+A pattern has to fit a file's whole name, without its folders, ignoring case and how Hangul is composed. `*` stands for any characters, or none, and every other character stands for itself, even `?`. Patterns apply at any depth of a problem's folder, but not to folders, links, pipes, names that start with a dot, or files directly in a source. They aren't recorded in the merged folder. An empty pattern, one with a `/`, or `--ignore` with `--translate` gives exit code 2.
+
+A pattern can't drop a test or a group:
+- The problem is stopped if patterns fit a test's only input or only answer, both an input and an answer of one name, or two files that differ only in their input and answer folders, such as in/2.csv and out/2.csv.
+- The problem's groups.txt is read even if it fits, unless it has nothing but examples and comments. Then it's left out, and its examples become hidden.
+
+**Any other file that fits is left out unread, even if it holds tests,** as sum/more.zip or input2.csv may, so read the report's list of what was left out.
+
 ## Files in no problem's folder
 Archives aren't unpacked. A file that's directly in a source is reported, with exit code 1, unless it's code or a document, or its name starts with a dot. It also stops every problem that it's named after, until you unpack it or move it away. That means that its name is the problem's, alone or followed by `.`, `_`, `-` or a space and then anything, ignoring case and how Hangul is composed. So sum.zip and SUM_tests.tar.gz stop sum, and summary.zip doesn't.
 
@@ -93,7 +113,7 @@ Archives aren't unpacked. A file that's directly in a source is reported, with e
 | `01` | `01.a` | `1` |
 | `secret/4/input.txt` | `secret/4/output.txt` | `secret/4` |
 
-Case, leading zeros and the choice of `.`, `_`, `-` or a space don't matter. Source code and documents are left out and named in the report. Any other file that doesn't pair up stops its problem.
+Case, leading zeros and the choice of `.`, `_`, `-` or a space don't matter. Source code and documents are left out and named in the report. Any other file that doesn't pair up stops its problem, unless it's ignored.
 
 Two files that would be left out stop their problem too, if one has a folder that means input where the other has one that means answer, and their paths are otherwise the same, ignoring case and how Hangul is composed. So in/3.html with out/3.html stops it, as does in/license.txt with out/license.txt. desktop.ini and Thumbs.db never count.
 
@@ -119,7 +139,8 @@ The proofs of merging start from each author's tests and groups as they were rea
 - The examples are exactly the inputs that no author hid.
 - In the list of files, NN.in and NN.out are the input and the answer of one old test, and no name is used twice. The table has a row for every old test, with the number that has its input and its answer, and whether that's public.
 - Only that list is handed over to be saved, or compared with an earlier merge. It's made from a reading of each folder that was found for the problem, and nothing is saved if an author's part couldn't be read, an unread file was found for the problem, or the merge was refused. Finding which problems such a file is named after is only tested.
-- Pairing puts every file that it's given in a pair or among those left out, or else refuses. It only leaves out what was read as code or a document, and never two files whose paths were read as differing only in their input and answer folders. A pair's files were read as the input and the answer of one name. How a name is read, how two paths are compared, and that a good folder isn't refused, are only tested.
+- Pairing puts every file that it's given in a pair or among those left out, or else refuses. It leaves out exactly the ignored files and what was read as code or a document, once each and in order, and never two files whose paths were read as differing only in their input and answer folders. A pair's files aren't ignored, and were read as the input and the answer of one name. Whatever is ignored, files that were read as an input and an answer of one name leave a test of that name, or the folder is refused. How a name is read, how two paths are compared, and that a good folder isn't refused, are only tested.
+- Every file that pairing left out is named in one of the merge's notes. Printing the notes is only tested.
 - The comparison of one file with an earlier merge's passes only if groups.txt or the table has the same bytes, or a test's file has the same fingerprint of its lines. That every file is compared is only tested.
 - The disk is only changed by the code that saves, and only after the check for overlap has passed for that `--out` and all the sources. That check itself is only tested.
 
@@ -137,5 +158,6 @@ The proofs of merging start from each author's tests and groups as they were rea
 - Saving: copying the listed files, and recognizing an earlier merge, which is tried with each byte of its group list and table changed. Simulations check that a problem's folder is whole or absent after a kill, a power cut or a failing disk, and try two runs at once, and an author who edits, moves or adds files during a run.
 - The report, including the total of points, the exit code, and that one problem's stop leaves the others alone.
 - Whole runs are compared with a plain model, which draws two problems from three authors, with contradictions, points, archives, documents, subfolders, seven naming habits, ranges, `*` and tests named by their files.
+- Ignoring: which files fit a pattern, that a groups.txt with groups is still read, and the refusal of bad patterns. Short patterns are compared with a plain matcher, and whole runs with the plain model.
 - Translating: reading the results and the merged folder, including how Hangul is composed and which problems are stopped; passing each submission's rows and its problem's groups to the proved code; writing the CSV; the messages and the exit code. Whole runs are compared with the plain model, with `--scores` and without, and a failure is tried at each read.
-- Scripts try links, pipes, 4,000 tests, a million results and inputs of up to 300 MB on a real disk.
+- Scripts try links, pipes, 4,000 tests, 20,000 ignored files, a million results and inputs of up to 300 MB on a real disk.
