@@ -49,6 +49,7 @@ The ticket for `--ignore` leaves out any file that fits a pattern, but doesn't n
 
 ## Other rules of `--ignore`
 - The files that patterns leave are paired as if the others weren't there. So `*.out` settles a choice between 1.out and 1.ans, but if it takes a test's only answer, the problem is stopped, and the reason names that file.
+- Rule 8's unread files are those directly in a source. Inside a problem's folder, a pattern can leave out sum or sum.zip.
 - A stopped problem has no note of what would have been left out, as with code and documents.
 - A file that's left out needn't be readable, unless it's the problem's groups.txt. But like any other, it stops its problem if it changes while the folder is being read.
 - Case is ignored letter by letter, so `ß` doesn't fit `ss`. A `*` never stands for part of a Hangul syllable, so `세*` doesn't fit 셈.txt.

@@ -92,7 +92,7 @@ sum: already merged, 3 tests from 4, 1 example, 2 groups
 
 A pattern has to fit a file's whole name, without its folders, ignoring case and how Hangul is composed. `*` stands for any characters, or none, and every other character stands for itself, even `?`. Patterns apply at any depth of a problem's folder, but not to folders, links, pipes, names that start with a dot, or files directly in a source. They aren't recorded in the merged folder. An empty pattern, one with a `/`, or `--ignore` with `--translate` gives exit code 2.
 
-A pattern can't drop a test or a group:
+A pattern can't drop a group, or a test that's named by one of the habits below:
 - The problem is stopped if patterns fit a test's only input or only answer, both an input and an answer of one name, or two files that differ only in their input and answer folders, such as in/2.csv and out/2.csv.
 - The problem's groups.txt is read even if it fits, unless it has nothing but examples and comments. Then it's left out, and its examples become hidden.
 

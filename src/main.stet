@@ -22,7 +22,7 @@ import ./translation { Translator }
 data Options {
   sources: Folders,
   out: cli.File?,  // where to save a folder for each problem. Without it, they're only checked
-  // leave out a problem's files that have such a name, where * is any characters. May be repeated
+  // leave out a problem's files that have such a name, where * stands for any characters
   ignore: List<cli.AnyText>,
   translate: cli.File?,  // print these results under the merged tests' numbers, and merge nothing
   scores: Bool,  // with --translate, print each submission's points and the tests to judge instead
