@@ -130,19 +130,26 @@ The file is optional, and `*` alone is every test. Separators don't matter in a 
 Groups of different names all stay, even subtask1 and subtask01. If no one author's groups.txt defines all those that are worth more than 0 points, the problem is still merged, and its last note gives the total: `the groups are worth 200 points in all, and no author has them all`.
 
 ## What's proved, and what's tested
-The proofs of merging start from each author's tests and groups as they were read, and end at the list of files that's handed over to be saved. Files count as equal if their lines have the same SHA-256.
+The proofs of merging start from each author's tests and groups as they were read, and end at the list of files to save. **Reading the folders, writing the files and printing the report are only tested.** So no proof says that the right files were taken for tests, or that an author's groups.txt was understood. Files count as equal if their lines have the same SHA-256.
 
 **Proved, for any authors, tests and groups:**
-- A merge is refused exactly when there are no tests, equal inputs have different answers, or two authors give a group different points.
+- Once a problem has been read, its merge is refused exactly when there are no tests, equal inputs have different answers, or two authors give a group different points.
 - There's one group for each name that the authors used, ignoring case and how Hangul is composed, with the points that they gave it. It covers exactly the inputs that their groups of that name covered, through inclusions of any depth, even circular ones.
 - Every test of every author leads to a new one that has the same input and the same answer, and no input is there twice.
 - The examples are exactly the inputs that no author hid.
 - In the list of files, NN.in and NN.out are the input and the answer of one old test, and no name is used twice. The table has a row for every old test, with the number that has its input and its answer, and whether that's public.
-- Only that list is handed over to be saved, or compared with an earlier merge. It's made from a reading of each folder that was found for the problem, and nothing is saved if an author's part couldn't be read, an unread file was found for the problem, or the merge was refused. Finding which problems such a file is named after is only tested.
-- Pairing puts every file that it's given in a pair or among those left out, or else refuses. It leaves out exactly the ignored files and what was read as code or a document, once each and in order, and never two files whose paths were read as differing only in their input and answer folders. A pair's files aren't ignored, and were read as the input and the answer of one name. Whatever is ignored, files that were read as an input and an answer of one name leave a test of that name, or the folder is refused. How a name is read, how two paths are compared, and that a good folder isn't refused, are only tested.
-- Every file that pairing left out is named in one of the merge's notes. Printing the notes is only tested.
-- The comparison of one file with an earlier merge's passes only if groups.txt or the table has the same bytes, or a test's file has the same fingerprint of its lines. That every file is compared is only tested.
-- The disk is only changed by the code that saves, and only after the check for overlap has passed for that `--out` and all the sources. That check itself is only tested.
+- Only that list is handed over to be saved or compared with an earlier merge. It's made from every folder that was found for the problem.
+- Nothing is saved for a problem if its merge was refused, an author's part couldn't be read, or a file such as sum.zip was found to be named after it.
+- A file only counts as the same as an earlier merge's if it has the same lines, or for groups.txt and the table, the same bytes. That every file is compared is only tested.
+- Only the code that saves changes the disk, and only after the check that `--out` and the sources aren't inside one another. That check itself is only tested.
+
+**Proved of pairing an author's files,** given what each name was taken to mean and which files are ignored:
+- Unless the problem is stopped, every file is either in a pair or left out. A pair is the input and the answer of one name, and neither is ignored.
+- Exactly the ignored files, code and documents are left out. If the merge goes through, each is named once in a note.
+- If a name has both an input and an answer, then whatever is ignored, there's a pair of that name or the problem is stopped. A second input or answer of that name can still be ignored, even if it differs.
+- Two files that were found to differ only in their input and answer folders are never both left out.
+
+It's only tested that a good folder isn't stopped, that pairing is given all of a folder's files, and that each pair becomes a test of the merge.
 
 **Proved of translating,** from a submission's rows and the tables and groups as they were read:
 - A submission is left out exactly when its rows don't each lead to one test, all of one problem.
@@ -151,10 +158,10 @@ The proofs of merging start from each author's tests and groups as they were rea
 - The groups that count are those that have tests, through inclusions of any depth, and are worth more than 0, or else the whole problem for 100. `points`, `possible` and `to_judge` are exactly what's said above of those groups. If there's nothing to judge, `points` equals `possible`.
 - The code that translates only reads files, and a run with `--translate` merges nothing.
 
-**Checked on every run:** the new groups.txt reads back as what was meant, by the program's own reader. Each file still has the same lines when it's copied. An author's groups.txt, and the names, sizes and times of the files, are the same before and after the tests are read. The runtime lets the program write only below `--out`.
+**Checked on every run with `--out`:** the new groups.txt reads back as what was meant, by the program's own reader. Each file still has the same lines when it's copied. The runtime lets the program write only below `--out`. With or without it, an author's groups.txt, and the names, sizes and times of the files, have to be the same before and after the tests are read.
 
 **Only tested:**
-- Reading: finding the problems and their files, passing over clutter, naming habits, line endings, and groups.txt, which decides what an author made public. Some 200 odd names are tried, to see that each file is in the table, is named in the report or is clutter. Unreadable files are tried too, and a failure at each read.
+- Reading: finding the problems and their files, which problems a file such as sum.zip is named after, passing over clutter, naming habits, comparing input and answer folders, line endings, and groups.txt, which decides what an author made public. Some 200 odd names are tried, to see that each file is in the table, is named in the report or is clutter. Unreadable files are tried too, and a failure at each read.
 - Saving: copying the listed files, and recognizing an earlier merge, which is tried with each byte of its group list and table changed. Simulations check that a problem's folder is whole or absent after a kill, a power cut or a failing disk, and try two runs at once, and an author who edits, moves or adds files during a run.
 - The report, including the total of points, the exit code, and that one problem's stop leaves the others alone.
 - Whole runs are compared with a plain model, which draws two problems from three authors, with contradictions, points, archives, documents, subfolders, seven naming habits, ranges, `*` and tests named by their files.
