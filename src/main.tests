@@ -254,6 +254,78 @@ test "only four marks can follow a problem's name in such a file's" with scenari
   })
 }
 
+test "the volumes of split archives stop their problem" with scenarios {
+  files = [
+    ("kim/sum/1.in", "1 2\n"),
+    ("kim/sum/1.out", "3\n"),
+    ("kim/sum/groups.txt", "examples: 1\n"),
+    ("lee/sum/input.tar.gz.00", "packed inputs"),
+    ("lee/sum/output.tar.gz.00", "packed answers"),
+    ("lee/sum/groups.txt", "group all 100: *\n"),
+    ("lee/max/in/data.7Z.001", "packed inputs"),
+    ("lee/max/out/data.7Z.001", "packed answers"),
+    ("lee/zip/zip.in.1", "aab\n"),
+    ("lee/zip/zip.out.1", "a2b1\n"),
+    ("lee/zip/2.zip.in", "c\n"),
+    ("lee/zip/2.zip.out", "c1\n"),
+  ]
+  with_files(files, () => {
+    expect run_command("--out merged kim lee") == CommandResult {
+      exit_code: 1,
+      stdout: "zip: merged, 2 tests from 2, 0 examples, 0 groups\n",
+      stderr: """
+        max: stopped
+          lee/max: can't tell whether in/data.7Z.001 is an input or an answer
+          lee/max: can't tell whether out/data.7Z.001 is an input or an answer
+        sum: stopped
+          lee/sum: can't tell whether input.tar.gz.00 is an input or an answer
+          lee/sum: can't tell whether output.tar.gz.00 is an input or an answer
+
+        """,
+    }
+
+    expect names_in("merged") == ["zip"]
+  })
+}
+
+test "an editor's backups stop their problem until they're ignored" with scenarios {
+  files = [
+    ("kim/sum/sum.in.1", "1 2\n"),
+    ("kim/sum/sum.out.1", "3\n"),
+    ("kim/sum/sum.in.1~", "1 1\n"),
+    ("kim/sum/sum.out.1~", "9\n"),
+    ("kim/sum/groups.txt", "group all 100: *\n"),
+    ("lee/max/input1", "4 9\n"),
+    ("lee/max/output1", "9\n"),
+    ("lee/max/input1~", "4 8\n"),
+    ("lee/max/output1~", "4\n"),
+  ]
+  with_files(files, () => {
+    expect run_command("--out merged kim lee") == CommandResult {
+      exit_code: 1,
+      stderr: """
+        max: stopped
+          lee/max: can't tell whether input1~ is an input or an answer
+          lee/max: can't tell whether output1~ is an input or an answer
+        sum: stopped
+          kim/sum: can't tell whether sum.in.1~ is an input or an answer
+          kim/sum: can't tell whether sum.out.1~ is an input or an answer
+
+        """,
+    }
+
+    expect run_command("--ignore '*~' --out merged kim lee") == CommandResult {
+      stdout: """
+        max: merged, 1 test from 1, 0 examples, 0 groups
+          lee/max: left out, as no part of a test: input1~, output1~
+        sum: merged, 1 test from 1, 0 examples, 1 group
+          kim/sum: left out, as no part of a test: sum.in.1~, sum.out.1~
+
+        """,
+    }
+  })
+}
+
 test "an input and an answer that are named as documents stop their problem" with scenarios {
   files = [
     ("kim/max/1.in", "4 9\n"),
