@@ -67,6 +67,51 @@ test "nor is an archive or plain text" {
   expect classify("1.in.{extension}") is not :accessory
 }
 
+const archives: List<Text> = [
+  "zip", "7z", "rar", "tar", "gz", "tgz", "bz2", "xz", "zst", "alz", "egg",
+]
+
+// What an editor, an archiver or split adds to the name of a file that it makes from another.
+fn endings_of_copies() -> List<Text> {
+  var endings: List<Text> = ["~", ".~1~"]
+  for archive in archives + archives.map(name => name.upper_ascii()) {
+    for volume in ["", ".0", ".001", ".99999999999999999999", ".1~"] {
+      endings.push(".{archive}{volume}")
+    }
+  }
+
+  endings
+}
+
+test "in no habit is a backup or an archive of a test's file taken for one, or passed over" {
+  for (input, answer, _) in habits {
+    for ending in endings_of_copies() {
+      expect classify(input + ending) == :unknown and classify(answer + ending) == :unknown
+    }
+  }
+}
+
+test "nor is that of any other file" (name: Text) {
+  for start in ["", "in/", "output", "1.in", "gen.py"] {
+    for ending in endings_of_copies() { expect classify("{start}{name}{ending}") == :unknown }
+  }
+}
+
+test "a test's name may still have an archive's extension or a ~ in it" {
+  word = each(archives + ["~"])
+  path = each(
+    "{word}.in.1",
+    "2.{word}.in",
+    "in/{word}.1",
+    "in/a_{word}.1",
+    "in/a.{word}.1b",
+    "in/a.{word}.1.txt",
+    "a.{word}.1/input1",
+    "{word}/input1",
+  )
+  expect classify(path) is :test_file(:input, _)
+}
+
 test "it doesn't guess" {
   path = each("group.txt", "1.q", "tests.zip", "input.7z", "output_in_range.txt", "in/out1.txt")
   expect classify(path) == :unknown
