@@ -19,6 +19,7 @@ The ticket for `--ignore` leaves out any file that fits a pattern, but doesn't n
 10. Translating never invents a result. A translated submission has a verdict for a new test exactly when it got that verdict, and no other, on the old tests that became it. It gets points only for groups whose every test it passed.
 11. Translating changes no file.
 12. Every file that a pattern leaves out of a merge is named in that problem's report.
+13. A backup or an archive's volume, named as README.md says, is never saved as a test.
 
 ## Other rules
 - The folder layout, groups.txt and renumbering.csv are our own formats, as README.md gives them.
@@ -36,6 +37,7 @@ The ticket for `--ignore` leaves out any file that fits a pattern, but doesn't n
 - A `*` stands for whole words, so it has to follow `/`, or a word and then `_`, `-` or `.`. `big_*` matches big1 and big_2, but not big or bigger1, and `examples: sample_*` also publishes sample2, which a shell wouldn't match. One that fits a test's file but not its name, as `big.*` does big.in, stops the problem. `big/*` is every test that has a file in that folder or below it.
 - In groups.txt, a test may also go by the name of a file that it really has, where `.txt`, `.dat` and a folder such as in/ may be left out. A word that could mean two tests, as `all.in` does beside all_in.in, stops the problem. A lone input.txt at the top of a problem's folder is the test `test`.
 - Two inputs or two answers for one name, such as 1.in and 01.in, stop the problem. So does a name that says both, such as in/out1.txt, and a problem with no tests. But an extension such as .out outweighs the rest of a name.
+- Only a file's own name makes it a backup or an archive's volume, so old~/1.in is still a test's input.
 - A .txt or .dat file that could be either code or a test's file, such as in/max.h.txt, stops the problem.
 - Two files that would be left out as code or documents stop their problem if their paths differ only where one has an input folder and the other an answer folder. That may be at several places, as with in/in/3.html and out/out/3.html. Leading zeros and separators count here.
 - A link, a pipe or a file that can't be read stops its problem. A link that's directly in a source also stops every problem that it's named after, unless it has the name of code or a document, since it may lead to an archive. So a link to the folder sum_big stops sum too. A source that can't be read stops the whole run before anything is written.

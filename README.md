@@ -115,6 +115,8 @@ Archives aren't unpacked. A file that's directly in a source is reported, with e
 
 Case, leading zeros and the choice of `.`, `_`, `-` or a space don't matter. Source code and documents are left out and named in the report. Any other file that doesn't pair up stops its problem, unless it's ignored.
 
+An editor's backup, whose name ends in `~`, is never part of a test. Nor is an archive or one of its volumes, such as input.tar.gz.00: a name that ends in .zip, .7z, .rar, .tar, .gz, .tgz, .bz2, .xz, .zst, .alz or .egg, alone or followed by a dot and digits, ignoring case. Each stops its problem, unless it's ignored. **Archives are known only by their names,** so input.001 with output.001 is a test, whatever they hold.
+
 Two files that would be left out stop their problem too, if one has a folder that means input where the other has one that means answer, and their paths are otherwise the same, ignoring case and how Hangul is composed. So in/3.html with out/3.html stops it, as does in/license.txt with out/license.txt. desktop.ini and Thumbs.db never count.
 
 **All other code and documents are left out, with exit code 0, even if they were meant as a test.** That includes input.tex beside output.tex, and in/3.html beside out/3.md, so read the report's list of what was left out.

@@ -32,6 +32,9 @@ const accessory_extensions = Set.of(
     .map(word => Text(word))
 )
 
+const archive_extensions: Set<Text> =
+  Set.of(["zip", "7z", "rar", "tar", "gz", "tgz", "bz2", "xz", "zst", "alz", "egg"])
+
 // `path` is relative to the problem's folder.
 pub fn classify(path: Str) -> Kind {
   folded = fold(path)
@@ -39,6 +42,7 @@ pub fn classify(path: Str) -> Kind {
   file = folders.pop() else panic("a split has at least one part")
   plain = without_plain_extension(file)
   if accessory_names.has(plain) { return :accessory }
+  if file.ends_with("~") or is_archive_volume(file) { return :unknown }
 
   (stem, last_part) = plain.cut_last('.')
   other_folders = folders.filter(folder => role_of_word(folder) is none)
@@ -61,6 +65,15 @@ pub fn classify(path: Str) -> Kind {
 
   role = agreed_role(roles, words) else return :unknown
   :test_file(role, name_of(other_folders, words.filter(word => role_of_word(word) is none)))
+}
+
+// As in input.tar.gz.00, whose number isn't a test's.
+fn is_archive_volume(file: Str) -> Bool {
+  (archive, some(volume)) = file.cut_last('.') else return false
+  is_number(volume)
+    and volume.bytes.all(byte => byte.is_digit())
+    and archive.cut_last('.') is (_, some(extension))
+    and archive_extensions.has(extension)
 }
 
 fn without_plain_extension(file: Str) -> Str {
