@@ -1141,6 +1141,31 @@ test "a list that has groups is read, even if it fits a pattern" with scenarios 
   })
 }
 
+test "a list in a subfolder stops its problem, and one with only examples is read" with scenarios {
+  files = [
+    ("kim/sum/groups.txt", "group all 100: *\n"),
+    ("lee/sum/tests/1.in", "5 5\n"),
+    ("lee/sum/tests/1.out", "10\n"),
+    ("lee/sum/tests/groups.txt", "group all 100: *\n"),
+    ("lee/sum/notes.txt", "x"),
+    ("kim/max/groups.txt", "examples: 1\n"),
+    ("kim/max/notes.txt", "x"),
+  ]
+  with_files(one_sum[..] + one_max + files, () => {
+    expect run_command("--ignore '*.txt' --out merged kim lee") == CommandResult {
+      exit_code: 1,
+      stdout: """
+        max: merged, 1 test from 1, 1 example, 0 groups
+          kim/max: left out, as no part of a test: notes.txt
+
+        """,
+      stderr: "sum: stopped\n  lee/sum: can't tell whether tests/groups.txt is an input or an answer\n",
+    }
+
+    expect names_in("merged") == ["max"]
+  })
+}
+
 type ListFault = misspelled | not_utf8 | second
 
 test "a faulty or a second list that may have groups stops its problem all the same"
