@@ -1166,6 +1166,25 @@ test "a list in a subfolder stops its problem, and one with only examples is rea
   })
 }
 
+test "no pattern changes what becomes of a groups.txt, wherever it is and whatever it holds"
+    with scenarios {
+  set_time_limit(120s)
+  folders = each("", "tests/", "a/b/c/", "in/", "in/ out/", "입력/ 정답/").split(' ').list()
+  name = each("groups.txt", "GROUPS.TXT")
+  list = each("", "examples: 1", "examples: 7", "group all 100: *", "grop")
+  with_files(one_sum, () => {
+    for folder in folders { write_file("kim/sum/{folder}{name}", list) }
+    result = run_command("kim")
+    for pattern in ["groups.txt", "'*.TXT'", "'g*'"] {
+      expect run_command("--ignore {pattern} kim") == result
+    }
+
+    for folder in folders.filter(folder => folder != "") {
+      expect result.exit_code == 1 and result.stderr.contains("{folder}{name}")
+    }
+  })
+}
+
 type ListFault = misspelled | not_utf8 | second
 
 test "a faulty or a second list that may have groups stops its problem all the same"

@@ -347,12 +347,13 @@ table Wildcard | start: Str | end: Str {
   tenth        | "10"       | ""
 }
 
-// Each stops its problem unless it's ignored, and is mostly given a pattern.
-table Litter | path: Str       | wildcard: Wildcard {
-  notes      | "old/Notes.txt" | :notes
-  about      | "9.desc"        | :descriptions
-  backup     | "in/09.txt~"    | :backups
-  program    | "a.out"         | :program
+// Each stops its problem unless it's ignored, which a list can't be, and is mostly given a pattern.
+table Litter | path: Str        | wildcard: Wildcard {
+  notes      | "old/Notes.txt"  | :notes
+  about      | "9.desc"         | :descriptions
+  backup     | "in/09.txt~"     | :backups
+  program    | "a.out"          | :program
+  list       | "old/Groups.txt" | :list
 }
 
 data Dropping { author: Draw, litter: Litter, pattern: Draw }
@@ -372,6 +373,8 @@ pub fn Littered.options(self) -> Text {
 
 fn Littered.fits(self, path: Str) -> Bool {
   name = (path.cut_last('/').1 else path).lower_ascii()
+  if name == "groups.txt" { return false }
+
   @wildcards().any(wildcard => {
     name.strip_prefix(wildcard.start.lower_ascii()) is some(rest) and rest.ends_with(wildcard.end)
   })
@@ -390,16 +393,6 @@ pub fn Littered.write(self) {
   }
 }
 
-fn Littered.drops_list_of(self, author: Author) -> Bool {
-  @fits("groups.txt") and author.defined().is_empty() and author.cases.any(case => case.is_public)
-}
-
-// The author as the merge should see them.
-fn Littered.seen(self, author: Author) -> Author {
-  if not @drops_list_of(author) { return author }
-  Author { ..author, cases: author.cases.map(case => Case { ..case, is_public: false }) }
-}
-
 pub fn Littered.expect_outcome(self, result: CommandResult) -> Bool {
   var to_blame = List<Text>(), notes = List<Text>()
   for at, (source, author) in @problem.authors() {
@@ -407,8 +400,7 @@ pub fn Littered.expect_outcome(self, result: CommandResult) -> Bool {
     to_blame.append(test_files.filter(path => @fits(path)))
     to_blame.append(@litter_of(at).filter(path => not @fits(path)))
 
-    var left_out = @litter_of(at) + ["in/3.html", "out/4.html"]
-    if @drops_list_of(author) { left_out.push("groups.txt") }
+    left_out = @litter_of(at) + ["in/3.html", "out/4.html"]
     notes.push("  {source}/p: left out, as no part of a test: {left_out.sorted().join(", ")}")
   }
 
@@ -417,8 +409,7 @@ pub fn Littered.expect_outcome(self, result: CommandResult) -> Bool {
     return false
   }
 
-  seen = Problem { kim: @seen(@problem.kim), lee: @seen(@problem.lee), park: @seen(@problem.park) }
-  if not seen.expect_outcome("p", result) { return false }
+  if not @problem.expect_outcome("p", result) { return false }
 
   expect result.stdout.lines().filter(line => line.contains("left out")).map(line => Text(line))
     == notes

@@ -67,6 +67,11 @@ pub fn classify(path: Str) -> Kind {
   :test_file(role, name_of(other_folders, words.filter(word => role_of_word(word) is none)))
 }
 
+// At any depth.
+pub fn is_group_list(path: Str) -> Bool {
+  (path.cut_last('/').1 else path).equals_no_case_ascii("groups.txt")
+}
+
 // As in input.tar.gz.00, whose number isn't a test's.
 fn is_archive_volume(file: Str) -> Bool {
   (archive, some(volume)) = file.cut_last('.') else return false

@@ -124,6 +124,15 @@ fn Source.read_contribution(self, place: Place, ignore: Patterns) -> Contributio
     last pairing.pair_files returned found and found.accessories == result.accessories
   }
 
+  // Whatever the patterns are, no group list is left out, or taken for a test's file.
+  claim if succeeds {
+    last pairing.pair_files returned found
+      and (every path in found.accessories { not names.is_group_list(path) })
+      and every pair in found.pairs {
+        not names.is_group_list(pair.input) and not names.is_group_list(pair.answer)
+      }
+  }
+
   shown = @shown(place.name)
   if place.is_stray {
     fail Refusal.of("{shown} may have tests for this problem: unpack it or move it away")
