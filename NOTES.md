@@ -1,10 +1,7 @@
 # Notes
 
 ## Open questions about the spec
-The ticket for `--ignore` leaves out any file that fits a pattern, but doesn't name rules 1, 5 and 8. Where they clash, the rules are kept.
-- Should a pattern be able to drop a whole test? For now it can't (rule 5). If patterns fit both an input and an answer of one name, as `2.*` does, the problem is stopped.
-- Should it be able to drop two files that only differ in their input and answer folders? For now that stops the problem, for in/3.html and out/3.html (rule 8), and also for files that aren't code or documents. in/2.csv and out/2.csv may well be a test (rule 5), and the program can't tell them from backups such as in/1.txt~ and out/1.txt~.
-- Should it be able to drop the groups? For now it can't (rule 1). A problem's groups.txt that fits a pattern, such as `*.txt`, is still read, unless it has nothing but examples, comments and blank lines. Such a one is left out as the ticket says, so its examples become hidden.
+None.
 
 ## Rules that must always hold
 1. Each scoring group covers exactly the same distinct inputs as before.
@@ -20,6 +17,7 @@ The ticket for `--ignore` leaves out any file that fits a pattern, but doesn't n
 11. Translating changes no file.
 12. Every file that a pattern leaves out of a merge is named in that problem's report.
 13. A backup or an archive's volume, named as README.md says, is never saved as a test.
+14. No pattern changes which groups.txt files are read.
 
 ## Other rules
 - The folder layout, groups.txt and renumbering.csv are our own formats, as README.md gives them.
@@ -32,6 +30,7 @@ The ticket for `--ignore` leaves out any file that fits a pattern, but doesn't n
 - A folder's name, such as sample/, never makes a test public. Only an `examples:` line does.
 - Being an example and being in a group are separate, so a test that becomes hidden stays in its groups.
 - A hidden test that's in no group is kept. If the problem has groups, the report names it.
+- A groups.txt in a subfolder stops its problem even where it looks like a test's file, as in/groups.txt does beside out/groups.txt.
 - groups.txt has to be UTF-8. A name, a range or a `*` pattern in it that misses a test stops the problem, and so does a group that's defined twice.
 - A word in groups.txt can't start or end with `-`, or end with `/`, since `-2` or `sample/` could be meant to leave a test out or to name a folder. The file -2.in is the test `2`.
 - A `*` stands for whole words, so it has to follow `/`, or a word and then `_`, `-` or `.`. `big_*` matches big1 and big_2, but not big or bigger1, and `examples: sample_*` also publishes sample2, which a shell wouldn't match. One that fits a test's file but not its name, as `big.*` does big.in, stops the problem. `big/*` is every test that has a file in that folder or below it.
@@ -51,9 +50,11 @@ The ticket for `--ignore` leaves out any file that fits a pattern, but doesn't n
 
 ## Other rules of `--ignore`
 - The files that patterns leave are paired as if the others weren't there. So `*.out` settles a choice between 1.out and 1.ans, but if it takes a test's only answer, the problem is stopped, and the reason names that file.
+- A pattern can't drop a whole test (rule 5). If patterns fit both an input and an answer of one name, as `2.*` does, the problem is stopped.
+- Nor can it drop two files that only differ in their input and answer folders, since in/2.csv and out/2.csv may well be a test. That holds for backups such as in/1~ and out/1~ too.
 - Rule 8's unread files are those directly in a source. Inside a problem's folder, a pattern can leave out sum or sum.zip.
 - A stopped problem has no note of what would have been left out, as with code and documents.
-- A file that's left out needn't be readable, unless it's the problem's groups.txt. But like any other, it stops its problem if it changes while the folder is being read.
+- A file that's left out needn't be readable. But like any other, it stops its problem if it changes while the folder is being read.
 - Case is ignored letter by letter, so `ß` doesn't fit `ss`. A `*` never stands for part of a Hangul syllable, so `세*` doesn't fit 셈.txt.
 - The argument after `--ignore` is always the pattern, even if it starts with a dash. It needn't be UTF-8.
 

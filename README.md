@@ -94,7 +94,7 @@ A pattern has to fit a file's whole name, without its folders, ignoring case and
 
 A pattern can't drop a group, or a test that's named by one of the habits below:
 - The problem is stopped if patterns fit a test's only input or only answer, both an input and an answer of one name, or two files that differ only in their input and answer folders, such as in/2.csv and out/2.csv.
-- The problem's groups.txt is read even if it fits, unless it has nothing but examples and comments. Then it's left out, and its examples become hidden.
+- No pattern applies to a file named groups.txt, ignoring case, at any depth and whatever it holds. So the problem's own is always read, and one in a subfolder always stops the problem.
 
 **Any other file that fits is left out unread, even if it holds tests,** as sum/more.zip or input2.csv may, so read the report's list of what was left out.
 
@@ -127,7 +127,7 @@ examples: 1 sample/*            # These are public. Every other test is hidden.
 group small 30: 1..5 edge_1..3  # a name, its points if you wish, and its tests
 group large 70: @small big_*    # @ includes another group in this file
 ```
-The file is optional, and `*` alone is every test. Separators don't matter in a pattern either, so `big_*` also matches big1 and big-2. Authors' groups of the same name become one. If an inclusion would now bring in tests that the group didn't cover, the tests that it stood for are listed in its place. A test stays public only if every author who has it made it public.
+The file is optional, and belongs at the top of the problem's folder: one in a subfolder stops the problem. `*` alone is every test. Separators don't matter in a pattern either, so `big_*` also matches big1 and big-2. Authors' groups of the same name become one. If an inclusion would now bring in tests that the group didn't cover, the tests that it stood for are listed in its place. A test stays public only if every author who has it made it public.
 
 Groups of different names all stay, even subtask1 and subtask01. If no one author's groups.txt defines all those that are worth more than 0 points, the problem is still merged, and its last note gives the total: `the groups are worth 200 points in all, and no author has them all`.
 
@@ -151,6 +151,8 @@ The proofs of merging start from each author's tests and groups as they were rea
 - If a name has both an input and an answer, then whatever is ignored, there's a pair of that name or the problem is stopped. A second input or answer of that name can still be ignored, even if it differs.
 - Two files that were found to differ only in their input and answer folders are never both left out.
 
+It's also proved that no file named groups.txt is left out or taken for a test's file, whatever the patterns are.
+
 It's only tested that a good folder isn't stopped, that pairing is given all of a folder's files, and that each pair becomes a test of the merge.
 
 **Proved of translating,** from a submission's rows and the tables and groups as they were read:
@@ -167,6 +169,6 @@ It's only tested that a good folder isn't stopped, that pairing is given all of 
 - Saving: copying the listed files, and recognizing an earlier merge, which is tried with each byte of its group list and table changed. Simulations check that a problem's folder is whole or absent after a kill, a power cut or a failing disk, and try two runs at once, and an author who edits, moves or adds files during a run.
 - The report, including the total of points, the exit code, and that one problem's stop leaves the others alone.
 - Whole runs are compared with a plain model, which draws two problems from three authors, with contradictions, points, archives, documents, subfolders, seven naming habits, ranges, `*` and tests named by their files.
-- Ignoring: which files fit a pattern, that a groups.txt with groups is still read, and the refusal of bad patterns. Short patterns are compared with a plain matcher, and whole runs with the plain model.
+- Ignoring: which files fit a pattern, that the problem's groups.txt is still read, and the refusal of bad patterns. Short patterns are compared with a plain matcher, and whole runs with the plain model.
 - Translating: reading the results and the merged folder, including how Hangul is composed and which problems are stopped; passing each submission's rows and its problem's groups to the proved code; writing the CSV; the messages and the exit code. Whole runs are compared with the plain model, with `--scores` and without, and a failure is tried at each read.
 - Scripts try links, pipes, 4,000 tests, 20,000 ignored files, a million results and inputs of up to 300 MB on a real disk.

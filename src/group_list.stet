@@ -76,12 +76,6 @@ pub fn parse(contents: [u8], catalog: Catalog) -> GroupList {
   list
 }
 
-// A line that can't be understood may have been meant as a group.
-pub fn has_only_examples(contents: [u8]) -> Bool {
-  lines = parse_lines(contents) catch _ { return false }
-  lines.all(line => line.heading is none)
-}
-
 fn parse_lines(contents: [u8]) -> List<Line> {
   decoded = contents.utf8() else fail Refusal.of("it has to be saved as UTF-8")
   text = decoded.trim_prefix("\u{feff}").replace("\r\n", "\n").replace("\r", "\n")

@@ -1128,11 +1128,11 @@ test "no pattern publishes an example by dropping the test that hides it" with s
 test "a list that has groups is read, even if it fits a pattern" with scenarios {
   with_files(one_sum, () => {
     write_file("kim/sum/{each("groups.txt", "GROUPS.TXT")}", "examples: 1\ngroup all 100: *\n")
-    for path in ["notes.txt", "old/groups.txt"] { write_file("kim/sum/{path}", "group old: 1") }
+    for path in ["notes.txt", "old/my_groups.txt"] { write_file("kim/sum/{path}", "group old: 1") }
     expect run_command("--ignore '*.txt' -o out kim") == CommandResult {
       stdout: """
         sum: merged, 1 test from 1, 1 example, 1 group
-          kim/sum: left out, as no part of a test: notes.txt, old/groups.txt
+          kim/sum: left out, as no part of a test: notes.txt, old/my_groups.txt
 
         """,
     }
@@ -1198,15 +1198,6 @@ test "a faulty or a second list that may have groups stops its problem all the s
 
     result = run_command("--ignore groups.txt kim")
     expect result.exit_code == 1 and result == run_command("kim")
-  })
-}
-
-test "a list with no groups is left out as any file is" with scenarios {
-  with_files(one_sum, () => {
-    write_file("kim/sum/groups.txt", each("", "examples: 1\n# group all: 1", "examples: 7"))
-    expect run_command("--ignore '*.txt' kim") == CommandResult {
-      stdout: "sum: can be merged, {one_test}  kim/sum: left out, as no part of a test: groups.txt\n",
-    }
   })
 }
 

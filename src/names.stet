@@ -37,6 +37,9 @@ const archive_extensions: Set<Text> =
 
 // `path` is relative to the problem's folder.
 pub fn classify(path: Str) -> Kind {
+  // A group list is no test's file, even in in/, and its groups would be lost if it were left out.
+  if is_group_list(path) { return :unknown }
+
   folded = fold(path)
   var folders = folded.split('/').list()
   file = folders.pop() else panic("a split has at least one part")

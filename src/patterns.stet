@@ -1,6 +1,7 @@
 // Finds the files whose names fit the patterns of --ignore.
 import glob
 import unicode
+import ./names
 
 pub type Patterns { wildcards: List<Text> }
 
@@ -11,9 +12,10 @@ pub fn Patterns.new(written: [Text]) -> Patterns {
   }
 }
 
-// Whether any pattern fits the file's whole name, without its folders.
+// Whether any pattern fits the file's whole name, without its folders. None applies to a group
+// list, whose groups have to cover the same inputs as before.
 pub fn Patterns.fit(self, path: Str) -> Bool {
-  if @wildcards.is_empty() { return false }
+  if @wildcards.is_empty() or names.is_group_list(path) { return false }
 
   name = caseless(path.split('/').last() else panic("a split has at least one part"))
   @wildcards.any(wildcard => glob.matches_wildcard(wildcard, name))

@@ -141,8 +141,8 @@ fn Source.read_contribution(self, place: Place, ignore: Patterns) -> Contributio
   folder = @folder.subfolder(place.name)
   listed = entries_in(folder)
   paths = regular_files(listed) catch refusal { fail refusal.about(shown) }
-  ignored = Set.of(paths.filter(path => ignore.fit(path) and not may_hold_groups(folder, path)))
-  list_name = paths.first_where(path => is_group_list(path) and not ignored.has(path))
+  ignored = Set.of(paths.filter(path => ignore.fit(path)))
+  list_name = paths.first_where(path => path.equals_no_case_ascii(group_list.file_name))
   paired = pairing.pair_files(paths.filter(path => path != list_name), ignored) catch refusal {
     fail refusal.about(shown)
   }
@@ -185,13 +185,6 @@ fn Source.read_contribution(self, place: Place, ignore: Patterns) -> Contributio
     groups: list.groups,
     accessories: paired.accessories,
   }
-}
-
-fn is_group_list(path: Str) -> Bool { path.equals_no_case_ascii(group_list.file_name) }
-
-// No pattern leaves such a file out, since its groups have to cover the same inputs as before.
-fn may_hold_groups(folder: io.Folder, path: Str) -> Bool {
-  is_group_list(path) and not group_list.has_only_examples(folder.read(path))
 }
 
 // The problems of a source that `--out` saved. A link may stand for one, so it's listed too.
