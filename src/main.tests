@@ -51,6 +51,30 @@ test "two authors' tests become one numbered set" with scenarios {
   })
 }
 
+test "a word that ends in input or output says which a file is" with scenarios {
+  files = [
+    ("kim/sum/예제입력1.txt", "1 2\n"),
+    ("kim/sum/예제출력1.txt", "3\n"),
+    ("kim/sum/예제입력2.txt", "5 5\n"),
+    ("kim/sum/예제정답2.txt", "10\n"),
+    ("kim/sum/groups.txt", "examples: 예제1 예제2\ngroup all 100: *\n"),
+    ("lee/sum/testinput1.txt", "1 2\r\n"),
+    ("lee/sum/TestOutput01.txt", "3\r\n"),
+    ("lee/sum/noinput_in.txt", "\n"),
+    ("lee/sum/noinput_out.txt", "0\n"),
+    ("lee/sum/groups.txt", "group all: test1 noinput\n"),
+  ]
+  with_files(files, () => {
+    expect run_command("--out merged kim lee") == CommandResult {
+      stdout: """
+        sum: merged, 3 tests from 4, 1 example, 1 group
+          kim/sum/예제입력1.txt is no longer an example, since lee/sum/testinput1.txt is the same and is hidden
+
+        """,
+    }
+  })
+}
+
 test "a contradiction stops that problem alone" with scenarios {
   with_authors(() => {
     for (path, text) in [
@@ -1122,6 +1146,24 @@ test "no pattern publishes an example by dropping the test that hides it" with s
     }
 
     expect names_in("out").is_empty()
+  })
+}
+
+test "nor by dropping one whose words end in input and output" with scenarios {
+  files = [
+    ("kim/sum/groups.txt", "examples: 1\ngroup all 100: *\n"),
+    ("lee/sum/testinput1.txt", "1 2\n"),
+    ("lee/sum/testoutput1.txt", "3\n"),
+  ]
+  with_files(one_sum[..] + files, () => {
+    expect run_command("--ignore '*.txt' --out merged kim lee") == CommandResult {
+      exit_code: 1,
+      stderr: """
+        sum: stopped
+          lee/sum: testinput1.txt and testoutput1.txt may be a test, so --ignore can't leave them out: narrow the pattern or move them away
+
+        """,
+    }
   })
 }
 
