@@ -22,8 +22,14 @@ const habits = [
   ("예제/입력 1.txt", "예제/정답 1.txt", "예제/1"),
 ]
 
+// Unlike in the others, a name such as testinput.c.txt is code.
+const joined_habits = [
+  ("예제입력1.txt", "예제정답1.txt", "예제-1"),
+  ("TestInput.txt", "testoutput.dat", "test"),
+]
+
 test "each naming habit gives an input and its answer one name" {
-  for (input, answer, name) in habits {
+  for (input, answer, name) in habits[..] + joined_habits {
     expect classify(input) == :test_file(:input, name)
     expect classify(answer) == :test_file(:answer, name)
   }
@@ -31,6 +37,51 @@ test "each naming habit gives an input and its answer one name" {
 
 test "a name from a Mac is the same name" {
   expect classify(unicode.nfd("예제/입력1.txt")) == :test_file(:input, "예제/1")
+}
+
+const joinable_words = ["input", "OUTPUT", "입력", "출력", "정답"]
+
+test "where nothing else says input or answer, a word's ending does as if it stood alone" {
+  start = each("test", "예제", "a_b", "1.x", "big/t", "myinput/t", "in", "정답", "ans")
+  end = each("", "1", "01.txt", ".dat", "_big.txt", ".3", " 2b", ".csv", "1.txt~", ".zip.1")
+  for word in joinable_words {
+    apart = classify("{start}_{word}{end}")
+    expect classify("{start}{word}{end}") == apart
+    expect classify(unicode.nfd("{start}{word}{end}")) == apart
+  }
+}
+
+test "whatever its word starts with, an answer is never called an input" (start: Text) {
+  letters = start.replace("/", "")
+  for word in ["output", "출력", "정답"] {
+    // Only a word of its own, such as the `in` of in_xoutput1.txt, can make it one.
+    if classify("{letters}x{word}1.txt") is :test_file(:input, _) {
+      expect words_of(fold(letters)).any(other => role_of_word(other) == :input)
+    }
+  }
+}
+
+test "where something else does, the ending is only part of the test's name" {
+  word = "no{each(joinable_words)}"
+  for (input, answer) in [
+    ("{word}1.in", "{word}1.out"),
+    ("{word}1_in.txt", "{word}1_out.txt"),
+    ("in/{word}1.txt", "out/{word}1.txt"),
+    ("input_{word}1", "{word}1.a"),
+  ] {
+    expect classify(input) == :test_file(:input, canonical("{word}1"))
+    expect classify(answer) == :test_file(:answer, canonical("{word}1"))
+  }
+}
+
+test "endings that disagree aren't guessed at, and no other ending counts" {
+  expect classify("myinput_myoutput1.txt") == :unknown
+  word = each("main", "timeout", "means", "myanswer", "myinputs", "outputx")
+  expect classify("{word}1") == :test_file(:input, "{word}-1")
+}
+
+test "code and documents stay so, whatever their words end in" {
+  expect classify("gen{each(joinable_words)}1.{each("py", "py.txt", "md.dat")}") == :accessory
 }
 
 test "code and documents aren't tests" {
