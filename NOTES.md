@@ -36,6 +36,7 @@ None.
 - A `*` stands for whole words, so it has to follow `/`, or a word and then `_`, `-` or `.`. `big_*` matches big1 and big_2, but not big or bigger1, and `examples: sample_*` also publishes sample2, which a shell wouldn't match. One that fits a test's file but not its name, as `big.*` does big.in, stops the problem. `big/*` is every test that has a file in that folder or below it.
 - In groups.txt, a test may also go by the name of a file that it really has, where `.txt`, `.dat` and a folder such as in/ may be left out. A word that could mean two tests, as `all.in` does beside all_in.in, stops the problem. A lone input.txt at the top of a problem's folder is the test `test`.
 - Two inputs or two answers for one name, such as 1.in and 01.in, stop the problem. So does a name that says both, such as in/out1.txt, and a problem with no tests. But an extension such as .out outweighs the rest of a name.
+- Words whose endings disagree, as in myinput_myoutput1.txt, stop the problem. The ending of a folder's name or of an extension says nothing.
 - Only a file's own name makes it a backup or an archive's volume, so old~/1.in is still a test's input.
 - A .txt or .dat file that could be either code or a test's file, such as in/max.h.txt, stops the problem.
 - Two files that would be left out as code or documents stop their problem if their paths differ only where one has an input folder and the other an answer folder. That may be at several places, as with in/in/3.html and out/out/3.html. Leading zeros and separators count here.

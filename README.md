@@ -108,12 +108,19 @@ Archives aren't unpacked. A file that's directly in a source is reported, with e
 |-|-|-|
 | `1.in`, `1.inp`, `1.in.txt` | `1.out`, `1.ans`, `1.sol`, `1.out.txt` | `1` |
 | `input1.txt`, `1_in.txt`, `입력1.txt` | `output1.txt`, `1_expected.txt`, `출력1.txt`, `정답1.txt` | `1` |
+| `testinput1.txt`, `예제입력1.txt` | `testoutput1.txt`, `예제출력1.txt`, `예제정답1.txt` | `test1`, `예제1` |
 | `in/max.txt` | `out/max.txt` | `max` |
 | `sum.in.3` | `sum.out.3` | `sum.3` |
 | `01` | `01.a` | `1` |
 | `secret/4/input.txt` | `secret/4/output.txt` | `secret/4` |
 
 Case, leading zeros and the choice of `.`, `_`, `-` or a space don't matter. Source code and documents are left out and named in the report. Any other file that doesn't pair up stops its problem, unless it's ignored.
+
+Where nothing else in a path says input or answer, a word of the file's name that ends in `input`, `output`, `입력`, `출력` or `정답` does, as if a separator came before that ending. Anywhere else the ending is part of the test's name, so noinput_in.txt is the input of `noinput`. That has limits:
+- testinput1.txt doesn't pair with testinput1.ans, whose test is `testinput1`, and testinput1.in doesn't pair with testoutput1.out.
+- No other ending counts. testout1.txt and testanswer1.txt are only numbered, so they're taken for inputs.
+- Such files stop their problem, but a pattern that fits both leaves them out, since they aren't known to be a test.
+- An ending doesn't keep a file from being code or a document, so testinput1.c.txt is left out.
 
 An editor's backup, whose name ends in `~`, is never part of a test. Nor is an archive or one of its volumes, such as input.tar.gz.00: a name that ends in .zip, .7z, .rar, .tar, .gz, .tgz, .bz2, .xz, .zst, .alz or .egg, alone or followed by a dot and digits, ignoring case. Each stops its problem, unless it's ignored. **Archives are known only by their names,** so input.001 with output.001 is a test, whatever they hold.
 

@@ -49,8 +49,8 @@ pub fn classify(path: Str) -> Kind {
 
   (stem, last_part) = plain.cut_last('.')
   other_folders = folders.filter(folder => role_of_word(folder) is none)
-  words = words_of(plain)
-  roles = folders.filter_map(folder => role_of_word(folder))
+  var words = words_of(plain)
+  var roles = folders.filter_map(folder => role_of_word(folder))
     + words.filter_map(word => role_of_word(word))
 
   if last_part is some(extension) {
@@ -64,6 +64,11 @@ pub fn classify(path: Str) -> Kind {
     }
 
     if plain == file and not is_test_number(extension) { return :unknown }
+  }
+
+  if roles.is_empty() {
+    words = words.flat_map(word => split_before_role(word))
+    roles = words.filter_map(word => role_of_word(word))
   }
 
   role = agreed_role(roles, words) else return :unknown
@@ -86,6 +91,18 @@ fn is_archive_volume(file: Str) -> Bool {
 
 fn without_plain_extension(file: Str) -> Str {
   file.strip_suffix(".txt") else file.trim_suffix(".dat")
+}
+
+// Shorter words such as "in" and "out" aren't here, since main and timeout end in them.
+const role_endings = ["input", "output", "입력", "출력", "정답"]
+
+// Makes two words of testinput or 예제출력.
+fn split_before_role(word: Str) -> List<Text> {
+  for ending in role_endings {
+    if word.strip_suffix(ending) is some(start) { return [start, ending] }
+  }
+
+  [word]
 }
 
 // A file that's only numbered, as Polygon's 01 is beside 01.a, is an input.

@@ -55,9 +55,8 @@ test "whatever its word starts with, an answer is never called an input" (start:
   letters = start.replace("/", "")
   for word in ["output", "출력", "정답"] {
     // Only a word of its own, such as the `in` of in_xoutput1.txt, can make it one.
-    if classify("{letters}x{word}1.txt") is :test_file(:input, _) {
-      expect words_of(fold(letters)).any(other => role_of_word(other) == :input)
-    }
+    expect classify("{letters}x{word}1.txt") is not :test_file(:input, _)
+      or words_of(fold(letters)).any(other => role_of_word(other) == :input)
   }
 }
 
