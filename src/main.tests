@@ -984,6 +984,65 @@ test "whatever an author edits, what's saved is the folder as it was or as it be
   })
 }
 
+fn stall(path: Text?) { expect main_host().edit_disk(disk => disk.stall(path)) }
+
+// Gives the command time to get as far as it can.
+fn start_and_wait(arguments: Str) -> scenarios.HostProcess {
+  process = scenarios.start_command(arguments)
+  expect process.wait_for_exit(1s) is none
+  process
+}
+
+fn result_of(process: scenarios.HostProcess) -> CommandResult {
+  exit_code = process.wait_for_exit(1m) else panic("it should have ended")
+  CommandResult { exit_code, stdout: process.stdout(), stderr: process.stderr() }
+}
+
+fn move(from: Str, to: Str) {
+  main_host().run_function(() => io.Folder.open_to_edit(".").rename(from, to))
+}
+
+const hiding_test = [("h.in", "1 2\n"), ("h.out", "3\n")]
+
+test "a folder that arrives while a run waits for its turn stops its problem" with scenarios {
+  with_files(sum_and_max, () => {
+    for path in ["lee/.keep", "park/min/1.in", "park/min/1.out"] { write_file(path, "1") }
+    stall("park/min/1.in")
+    first = start_and_wait("--out merged park")
+    second = start_and_wait("--out merged kim lee")
+    for (name, text) in hiding_test { write_file("lee/sum/{name}", text) }
+    stall(none)
+
+    expect result_of(first) == CommandResult { stdout: "min: merged, {one_test}" }
+    expect result_of(second) == CommandResult {
+      exit_code: 1,
+      stdout: "max: merged, {one_test}",
+      stderr: "sum: stopped\n  lee/sum changed during the merge\n",
+    }
+
+    expect names_in("merged") == ["max", "min"]
+  })
+}
+
+test "so does a test that moves between authors while a third one's is read" with scenarios {
+  with_files(sum_and_max, () => {
+    for path in ["park/sum/1.in", "park/sum/1.out"] { write_file(path, "1") }
+    for (name, text) in hiding_test { write_file("lee/sum/{name}", text) }
+    stall("park/sum/1.in")
+    process = start_and_wait("--out merged kim park lee")
+    for (name, _) in hiding_test { move("lee/sum/{name}", "kim/sum/{name}") }
+    stall(none)
+
+    expect result_of(process) == CommandResult {
+      exit_code: 1,
+      stdout: "max: merged, {one_test}",
+      stderr: "sum: stopped\n  kim/sum changed during the merge\n",
+    }
+
+    expect names_in("merged") == ["max"]
+  })
+}
+
 test "a merge agrees with a plain model" (first: model.Problem, second: model.Problem)
     with scenarios {
   set_time_limit(120s)
