@@ -1043,6 +1043,110 @@ test "so does a test that moves between authors while a third one's is read" wit
   })
 }
 
+// Park hides Kim's example, and has the last test that's read. What's in spare/ is in no source.
+const unsettled = [
+  ("kim/max/1.in", "1"),
+  ("kim/max/1.out", "yes"),
+  ("kim/합/1.in", "1"),
+  ("kim/합/1.out", "yes"),
+  ("kim/합/2.in", "2"),
+  ("kim/합/2.out", "yes"),
+  ("kim/합/groups.txt", "examples: 1"),
+  ("lee/.keep", ""),
+  ("park/합/more/h.in", "1"),
+  ("park/합/more/h.out", "yes"),
+  ("spare/합/h.in", "3"),
+  ("spare/합/h.out", "yes"),
+]
+
+type Upset =
+  | folder_arrives
+  | folder_arrives_from_a_mac
+  | folder_moves
+  | folder_leaves
+  | folder_is_replaced
+  | source_is_replaced
+  | archive_arrives
+  | link_arrives
+  | test_arrives
+  | test_moves_back
+  | test_moves_on
+  | test_is_rewritten
+  | list_is_rewritten
+  | list_leaves
+
+fn Upset.happen(self) {
+  match self {
+    :folder_arrives => move("spare/합", "lee/합")
+    :folder_arrives_from_a_mac => move("spare/합", unicode.nfd("kim/합"))
+    :folder_moves => move("park/합", "lee/합")
+    :folder_leaves => move("kim/합", "gone")
+    :folder_is_replaced => for (from, to) in [("kim/합", "gone"), ("spare/합", "kim/합")] {
+      move(from, to)
+    }
+    :source_is_replaced => for (from, to) in [("lee", "gone"), ("spare", "lee")] { move(from, to) }
+    :archive_arrives => write_file("lee/합_tests.zip", "PK")
+    :link_arrives => main_host().run_function(() => file_details.make_symlink(".keep", "lee/합"))
+    :test_arrives => move("spare/합", "kim/합/more")
+    :test_moves_back => move("park/합/more", "kim/합/more")
+    :test_moves_on => for name in ["2.in", "2.out"] { move("kim/합/{name}", "park/합/{name}") }
+    :test_is_rewritten => rewrite("kim/합/2.in", "1")
+    :list_is_rewritten => rewrite("kim/합/groups.txt", "examples: 2")
+    :list_leaves => remove_file("kim/합/groups.txt")
+  }
+}
+
+// Writes over a file and puts its time back, as `cp -p` may.
+fn rewrite(path: Str, text: Str) {
+  main_host().run_function(() => {
+    here = io.Folder.open_to_edit(".")
+    file = here.open_to_write(path)
+    modified = file.stat().modified
+    file.write_at(0, text)
+    file_details.set_metadata(here, path, modified: modified)
+  })
+}
+
+fn run_with_pause(arguments: Str, operation: Int, meanwhile: concurrent fn()) -> CommandResult {
+  sim.pause_at_file_operation(operation, 1m, () => run_command(arguments), _ => meanwhile()).0
+}
+
+// Whether the run has yet to read the last test, so that it would find another answer there.
+fn is_still_reading(arguments: Str, operation: Int) -> Bool {
+  var result = CommandResult {}
+  with_files(unsettled, () => {
+    result = run_with_pause(arguments, operation, () => {
+      main_host().edit_disk(disk => disk.files["park/합/more/h.out"] = concat(["no!"]))
+    })
+  })
+
+  result.stderr.contains("has different answers")
+}
+
+test "whatever changes before a problem's last test is read, that's merged or stops just it"
+    with scenarios {
+  set_time_limit(120s)
+  arguments = "kim lee park{each("", " -o out")}"
+  operation = each(1..=last_pause)
+  if not is_still_reading(arguments, operation) {
+    expect operation > 1
+    return
+  }
+
+  expect operation < last_pause  // So no operation was left out.
+  for upset in Upset.all {
+    with_files(unsettled, () => {
+      result = run_with_pause(arguments, operation, () => upset.happen())
+      if result == run_command(arguments.replace("out", "after")) { return }
+
+      expect result.exit_code == 1 and result.stderr.contains("합: stopped\n")
+      expect result.stderr.contains("changed during the merge\n")
+      expect result.stdout.lines() is [line] and line.starts_with("max: ")
+      expect read_file("out/합/groups.txt") is none
+    })
+  }
+}
+
 test "a merge agrees with a plain model" (first: model.Problem, second: model.Problem)
     with scenarios {
   set_time_limit(120s)
