@@ -18,6 +18,7 @@ None.
 12. Every file that a pattern leaves out of a merge is named in that problem's report.
 13. A backup or an archive's volume, named as README.md says, is never saved as a test.
 14. No pattern changes which groups.txt files are read.
+15. A change to a problem before the last of its tests has been read is merged, or stops that problem.
 
 ## Other rules
 - The folder layout, groups.txt and renumbering.csv are our own formats, as README.md gives them.
@@ -40,8 +41,10 @@ None.
 - Only a file's own name makes it a backup or an archive's volume, so old~/1.in is still a test's input.
 - A .txt or .dat file that could be either code or a test's file, such as in/max.h.txt, stops the problem.
 - Two files that would be left out as code or documents stop their problem if their paths differ only where one has an input folder and the other an answer folder. That may be at several places, as with in/in/3.html and out/out/3.html. Leading zeros and separators count here.
-- A link, a pipe or a file that can't be read stops its problem. A link that's directly in a source also stops every problem that it's named after, unless it has the name of code or a document, since it may lead to an archive. So a link to the folder sum_big stops sum too. A source that can't be read stops the whole run before anything is written.
-- A problem is stopped if a file's lines change between being compared and being copied, or if an author adds, moves, removes or changes any of its files while they are being read.
+- A link, a pipe or a file that can't be read stops its problem. A link that's directly in a source also stops every problem that it's named after, unless it has the name of code or a document, since it may lead to an archive. So a link to the folder sum_big stops sum too. A source that can't be read at the start stops the whole run before anything is written.
+- A problem is also stopped if a file's lines change between being compared and being copied. A new mode, owner or hard link counts as a change to a file.
+- A whole problem that arrives during a run is reported last, as stopped, and so is a file in no problem's folder, as left out. Either gives exit code 1, unless it comes after the last test has been read.
+- If a source can't be listed again during a run, the problems that were waiting for that are stopped. Small problems are read several at a time, before any of them is saved or reported.
 - A file that's reported as being in no problem's folder stops every problem that it's named after, so sum_big.zip stops both sum and sum_big. That holds even if its author has a folder for the problem too, with or without `--out`, and even if the problem was merged before.
 - Names that start with a dot, and __MACOSX, are ignored without a word. So are source code and documents outside any problem's folder.
 - Numbers have two digits, or as many as the last one needs.
@@ -55,7 +58,7 @@ None.
 - Nor can it drop two files that only differ in their input and answer folders, since in/2.csv and out/2.csv may well be a test. That holds for backups such as in/1~ and out/1~ too.
 - Rule 8's unread files are those directly in a source. Inside a problem's folder, a pattern can leave out sum or sum.zip.
 - A stopped problem has no note of what would have been left out, as with code and documents.
-- A file that's left out needn't be readable. But like any other, it stops its problem if it changes while the folder is being read.
+- A file that's left out needn't be readable. But like any other, it stops its problem if it changes while that is being read.
 - Case is ignored letter by letter, so `ß` doesn't fit `ss`. A `*` never stands for part of a Hangul syllable, so `세*` doesn't fit 셈.txt.
 - The argument after `--ignore` is always the pattern, even if it starts with a dash. It needn't be UTF-8.
 

@@ -103,6 +103,11 @@ Archives aren't unpacked. A file that's directly in a source is reported, with e
 
 **A file that's named after no problem, such as tests.zip, stops nothing.** The problems are saved without it, so an example stays public even if that file hides it. Run without `--out` first to see such files.
 
+## Changes during a run
+If an author adds, moves, removes or changes anything of a problem before the last of its tests has been read, the change is either merged or stops that problem, as `changed during the merge`. That includes a folder, or a file such as sum.zip, that arrives while the run waits for its turn. It holds with or without `--out`, and the other problems go on. Run the same command again once the authors are done.
+
+**Later changes may go unseen.** So may an edit to a test that keeps its size and comes within one tick of the disk's clock after the edit before it, since a test's file is known to have changed by its size and times.
+
 ## Naming habits
 | Input | Answer | The test's name |
 |-|-|-|
@@ -147,8 +152,8 @@ The proofs of merging start from each author's tests and groups as they were rea
 - Every test of every author leads to a new one that has the same input and the same answer, and no input is there twice.
 - The examples are exactly the inputs that no author hid.
 - In the list of files, NN.in and NN.out are the input and the answer of one old test, and no name is used twice. The table has a row for every old test, with the number that has its input and its answer, and whether that's public.
-- Only that list is handed over to be saved or compared with an earlier merge. It's made from every folder that was found for the problem.
-- Nothing is saved for a problem if its merge was refused, an author's part couldn't be read, or a file such as sum.zip was found to be named after it.
+- Only that list is handed over to be saved or compared with an earlier merge. It's made from every folder that was found for the problem when the sources were listed again, after its tests were read.
+- Nothing is saved for a problem if its merge was refused, an author's part couldn't be read or was found to have changed, or a file such as sum.zip was found to be named after it. That a change is found is only tested.
 - A file only counts as the same as an earlier merge's if it has the same lines, or for groups.txt and the table, the same bytes. That every file is compared is only tested.
 - Only the code that saves changes the disk, and only after the check that `--out` and the sources aren't inside one another. That check itself is only tested.
 
@@ -169,13 +174,14 @@ It's only tested that a good folder isn't stopped, that pairing is given all of 
 - The groups that count are those that have tests, through inclusions of any depth, and are worth more than 0, or else the whole problem for 100. `points`, `possible` and `to_judge` are exactly what's said above of those groups. If there's nothing to judge, `points` equals `possible`.
 - The code that translates only reads files, and a run with `--translate` merges nothing.
 
-**Checked on every run with `--out`:** the new groups.txt reads back as what was meant, by the program's own reader. Each file still has the same lines when it's copied. The runtime lets the program write only below `--out`. With or without it, an author's groups.txt, and the names, sizes and times of the files, have to be the same before and after the tests are read.
+**Checked on every run with `--out`:** the new groups.txt reads back as what was meant, by the program's own reader. Each file still has the same lines when it's copied. The runtime lets the program write only below `--out`. With or without it, a problem's folders, each groups.txt, and the names, sizes and times of the files have to be the same before they're read and after all of its tests have been.
 
 **Only tested:**
 - Reading: finding the problems and their files, which problems a file such as sum.zip is named after, passing over clutter, naming habits, comparing input and answer folders, line endings, and groups.txt, which decides what an author made public. Some 200 odd names are tried, to see that each file is in the table, is named in the report or is clutter. Unreadable files are tried too, and a failure at each read.
 - Saving: copying the listed files, and recognizing an earlier merge, which is tried with each byte of its group list and table changed. Simulations check that a problem's folder is whole or absent after a kill, a power cut or a failing disk, and try two runs at once, and an author who edits, moves or adds files during a run.
+- Changes during a run: 14 kinds, such as a folder that arrives or a test that moves between authors, are each made at every step up to the reading of the problem's last test.
 - The report, including the total of points, the exit code, and that one problem's stop leaves the others alone.
 - Whole runs are compared with a plain model, which draws two problems from three authors, with contradictions, points, archives, documents, subfolders, seven naming habits, ranges, `*` and tests named by their files.
 - Ignoring: which files fit a pattern, that the problem's groups.txt is still read, and the refusal of bad patterns. Short patterns are compared with a plain matcher, and whole runs with the plain model.
 - Translating: reading the results and the merged folder, including how Hangul is composed and which problems are stopped; passing each submission's rows and its problem's groups to the proved code; writing the CSV; the messages and the exit code. Whole runs are compared with the plain model, with `--scores` and without, and a failure is tried at each read.
-- Scripts try links, pipes, 4,000 tests, 20,000 ignored files, a million results and inputs of up to 300 MB on a real disk.
+- Scripts try links, pipes, 4,000 tests, 10,000 problems, 20,000 ignored files, a million results and inputs of up to 300 MB on a real disk.

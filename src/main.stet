@@ -13,7 +13,7 @@ import ./results { Results }
 import ./saved
 import ./scoring
 import ./sheet
-import ./sources { Place, Source }
+import ./sources { Reading, Source, Survey }
 import ./translation { Translator }
 
 // Merges the authors' tests for each problem into one numbered set.
@@ -64,28 +64,68 @@ fn run(options: Options) -> Bool {
       and identical(folders, options.sources)
   }
 
-  // Each problem is merged from all the places that were found for it.
-  claim before merge_problem(_, _, problem, places, _) {
-    last sources.survey returned found and found.problems.get(problem) == places
-  }
-
   if options.out is some(out) { refuse_overlap(out.path(), options.sources) }
-  authors = options.sources.map(source => Source.open(source.path(), source.text()))
+  authors = open_all(options.sources)
   survey = sources.survey(authors)
-  for stray in survey.strays {
-    print_error("{stray} is left out, since it's in no problem's folder")
-  }
-
+  report_strays(survey.strays)
   if survey.problems.is_empty() {
     fail CannotStart { message: "no problems were found: a SOURCE needs a folder for each" }
   }
 
   out: Output? = if options.out is some(folder) { Output.open(folder.path()) } else { none }
   ignore = Patterns(options.ignore.map(pattern => pattern.text()))
-  var is_complete = survey.strays.is_empty()
-  for problem in survey.problems.keys().sorted() {
-    merge_problem(out, authors, problem, survey.problems[problem], ignore) catch e {
-      report_stop(problem, match e {
+  problems = survey.problems.keys().sorted()
+  var is_complete = survey.strays.is_empty(), done = 0, latest = copy survey
+  while done < problems.size {
+    batch = sources.read_batch(authors, survey, problems[done..], ignore)
+    done += batch.size
+    is_merged = merge_batch(out, options.sources, batch, edit latest) catch failure {
+      for reading in batch { report_stop(reading.problem, [failure.unquoted()]) }
+      false
+    }
+
+    if not is_merged { is_complete = false }
+  }
+
+  has_arrivals = report_arrivals(authors, survey, latest)
+  is_complete and not has_arrivals
+}
+
+// Returns whether a stray or a whole problem arrived during the run, and so was left out.
+fn report_arrivals(authors: [Source], first: Survey, latest: Survey) -> Bool {
+  strays = Set.of(latest.strays).difference(Set.of(first.strays)).keys()
+  report_strays(strays)
+
+  problems = latest.problems.keys().filter(problem => not first.problems.has(problem))
+  for problem in problems {
+    report_stop(problem, sources.describe_changes(authors, latest.problems[problem]))
+  }
+
+  not strays.is_empty() or not problems.is_empty()
+}
+
+fn open_all(folders: [cli.File]) -> List<Source> {
+  folders.map(folder => Source.open(folder.path(), folder.text()))
+}
+
+// Surveys the sources again, and returns whether every problem was merged. It only fails if the
+// survey does.
+fn merge_batch(out: Output?, folders: [cli.File], batch: [Reading], edit latest: Survey) -> Bool {
+  // Each problem is merged from all the places that were found for it after it was read.
+  claim before merge_problem(_, _, survey, _) {
+    last sources.survey returned found and identical(found, survey)
+  }
+
+  claim sources.read_problem never called
+
+  // The sources are opened again, since a whole one may have been replaced.
+  authors = open_all(folders)
+  latest = sources.survey(authors)
+
+  var is_complete = true
+  for reading in batch {
+    merge_problem(out, authors, latest, reading) catch e {
+      report_stop(reading.problem, match e {
         Refusal(refusal) => refusal.reasons
         io.Error(failure) => [failure.unquoted()]
       })
@@ -95,6 +135,12 @@ fn run(options: Options) -> Bool {
   }
 
   is_complete
+}
+
+fn report_strays(strays: [Text]) {
+  for stray in strays {
+    print_error("{stray} is left out, since it's in no problem's folder")
+  }
 }
 
 fn report_stop(problem: Str, reasons: [Text]) {
@@ -111,21 +157,21 @@ fn refuse_overlap(out: Path, folders: [cli.File]) {
   }
 }
 
-fn merge_problem(out: Output?, authors: [Source], problem: Str, places: [Place], ignore: Patterns) {
-  // Nothing is saved for a problem that couldn't be read in full, or whose merge was stopped.
-  claim before Output.save(_, _, _, _) {
-    sources.read_problem returned _ and merge.merge returned _
-  }
+fn merge_problem(out: Output?, authors: [Source], latest: Survey, reading: Reading) {
+  // Nothing is saved for a problem that couldn't be read in full, has changed since, or whose merge
+  // was stopped.
+  claim before Output.save(_, _, _, _) { Reading.confirm returned _ and merge.merge returned _ }
 
   // Nor for one that an unread file is named after, which isn't reported as merged either.
   claim if succeeds or Output.save called {
-    every place in places { not place.is_stray }
+    every place in latest.places_of(reading.problem) { not place.is_stray }
   }
 
   // What's saved is the layout of the merge of all that was read, under the problem's own name.
   claim before merge.merge(contributions) {
-    last sources.read_problem(_, asked, _) returned found
-      and asked == places
+    last Reading.confirm(asked, _, survey) returned found
+      and identical(asked, reading)
+      and identical(survey, latest)
       and identical(found, contributions)
   }
 
@@ -134,11 +180,11 @@ fn merge_problem(out: Output?, authors: [Source], problem: Str, places: [Place],
   }
 
   claim before Output.save(_, name, files, _) {
-    name == problem and last layout.files_of returned planned and identical(planned, files)
+    name == reading.problem and last layout.files_of returned planned and identical(planned, files)
   }
 
   claim before Output.has(_, name, files) {
-    name == problem and last layout.files_of returned planned and identical(planned, files)
+    name == reading.problem and last layout.files_of returned planned and identical(planned, files)
   }
 
   // A problem only counts as merged if it was saved, or was found to be there already.
@@ -146,7 +192,8 @@ fn merge_problem(out: Output?, authors: [Source], problem: Str, places: [Place],
 
   claim never uses files except [files.read, Output.save, Output.sync]
 
-  merged = merge.merge(sources.read_problem(authors, places, ignore))
+  problem = reading.problem
+  merged = merge.merge(reading.confirm(authors, latest))
   outcome = if out is some(folder) {
     deliver(folder, authors, problem, merged)
   } else {

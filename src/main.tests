@@ -789,7 +789,7 @@ test "without --out, it reports and writes nothing" with scenarios {
   })
 }
 
-const last_pause = 200
+const last_pause = 250
 const last_call = 200
 
 test "an edit during the merge never parts an input from its answer" with scenarios {
@@ -1145,6 +1145,69 @@ test "whatever changes before a problem's last test is read, that's merged or st
       expect read_file("out/합/groups.txt") is none
     })
   }
+}
+
+test "a stray or a problem that arrives during a run is reported, and stops no other"
+    with scenarios {
+  (path, stderr) = each(
+    ("kim/tests.zip", "kim/tests.zip is left out, since it's in no problem's folder\n"),
+    ("kim/min/1.in", "min: stopped\n  kim/min changed during the merge\n"),
+    ("kim/sum.pdf", ""),
+    ("kim/sum/.1.in.swp", ""),
+  )
+  with_files(one_sum, () => {
+    stall("kim/sum/1.in")
+    process = start_and_wait("--out merged kim")
+    write_file(path, "")
+    stall(none)
+    expect result_of(process) == CommandResult {
+      exit_code: if stderr.is_empty() { 0 } else { 1 },
+      stdout: "sum: merged, {one_test}",
+      stderr,
+    }
+  })
+}
+
+// The problems are called p10, p11 and so on.
+fn write_problems(count: Int) -> List<Text> {
+  problems = List.filled_by(count, at => "p{10 + at}")
+  for problem in problems {
+    for ending in ["in", "out"] { write_file("kim/{problem}/1.{ending}", "1") }
+  }
+
+  problems
+}
+
+test "problems that share a survey are stopped one by one" with scenarios {
+  set_time_limit(120s)
+  with_files([("lee/.keep", "")], () => {
+    problems = write_problems(12)
+    changed = each(problems)
+    stall("kim/{changed}/1.in")
+    process = start_and_wait("--out merged kim lee")
+    for (name, text) in hiding_test { write_file("lee/{changed}/{name}", text) }
+    stall(none)
+
+    others = problems.filter(problem => problem != changed)
+    expect result_of(process) == CommandResult {
+      exit_code: 1,
+      stdout: others.map(problem => "{problem}: merged, {one_test}").join(""),
+      stderr: "{changed}: stopped\n  lee/{changed} changed during the merge\n",
+    }
+
+    expect names_in("merged") == others
+  })
+}
+
+test "a problem takes no more file operations for being one of many" with scenarios {
+  set_time_limit(120s)
+  count = each(5, 200)
+  with_files([], () => {
+    _ = write_problems(count)
+    (result, paused) =
+      sim.pause_at_file_operation(50 * count, 1m, () => run_command("kim"), _ => {})
+    expect result.exit_code == 0 and paused is none
+  })
 }
 
 test "a merge agrees with a plain model" (first: model.Problem, second: model.Problem)

@@ -1,7 +1,9 @@
 // Reads the authors' folders and earlier merges. They come from other people, so no link in them is
 // followed.
 import cores
+import file_details
 import io
+import system { FileTime }
 import unicode
 import ./fingerprint { Fingerprint, Fingerprinter }
 import ./group_list { GroupList }
@@ -40,13 +42,19 @@ fn Source.shown(self, path: Str) -> Text { "{@name}/{path}" }
 // What a source has for a problem: its folder, or a stray or a link that's named after it.
 pub data Place { source: Size, name: Text, is_stray: Bool }
 
-// `strays` are files that may hold tests, but aren't in any problem's folder.
-pub data Survey { problems: Map<Text, List<Place>> = Map(), strays: List<Text> = [] }
+pub data Survey {
+  problems: Map<Text, List<Place>> = Map(),
+  strays: List<Text> = [],  // files that may hold tests, but aren't in any problem's folder
+  cost: Int = 0,            // how many names were looked at
+}
+
+pub fn Survey.places_of(self, problem: Str) -> List<Place> { @problems.get(problem) else [] }
 
 pub fn survey(sources: [Source]) -> Survey {
   var found = Survey {}, unread_by_stem = Map<Text, List<Place>>()
   for at, source in sources {
     for entry in source.folder.list() {
+      found.cost += 1
       if is_clutter(entry.name) { continue }
 
       // A link may stand for a problem's folder or for an archive, so it's taken for both.
@@ -76,49 +84,180 @@ fn is_clutter(path: Str) -> Bool {
   path.split('/').any(name => name.starts_with(".") or name == "__MACOSX")
 }
 
-// Reads every author's part of a problem. If one part can't be read, the problem is refused, since
-// that part might hide a test or contradict an answer.
-pub fn read_problem(sources: [Source], places: [Place], ignore: Patterns) -> List<Contribution> {
-  // No author is left out.
-  claim if succeeds {
-    result.size == places.size and Source.read_contribution never failed
+// An author's folder for a problem, as it was at one time. The group list names the tests, so an
+// old one with newer files could make a hidden input an example. That's why its bytes are here too.
+data Snapshot {
+  entries: List<io.Entry>,
+  change_times: List<FileTime?>,  // Unlike an entry's own time, `cp -p` can't put these back.
+  list: (Text, List<u8>)?,
+}
+
+fn Source.snapshot(self, place: Place) -> Snapshot {
+  claim if place.is_stray { fails }
+
+  if place.is_stray {
+    fail Refusal.of(
+      "{@shown(place.name)} may have tests for this problem: unpack it or move it away"
+    )
   }
 
-  // Nor is a stray, such as an archive, passed over.
-  claim if succeeds {
-    every place in places { not place.is_stray }
+  folder = @folder.subfolder(place.name)
+  entries = entries_in(folder)
+  list = entries.first_where(entry => {
+    entry.stat.kind is :file and entry.name.equals_no_case_ascii(group_list.file_name)
+  })
+
+  Snapshot {
+    entries,
+    change_times: entries.map(entry => file_details.metadata_in(folder, entry.name)?.changed),
+    list: list.map(entry => (Text(entry.name), folder.read(entry.name))),
+  }
+}
+
+// What was read of a problem, and why the rest couldn't be. Only `confirm` gives out its tests.
+pub type Reading {
+  pub readonly problem: Text,
+  places: List<Place>,
+  snapshots: List<(Place, Snapshot)>,
+  contributions: List<Contribution>,
+  reasons: List<Text>,
+}
+  claim @contributions.size <= @snapshots.size <= @places.size
+
+  // No stray, such as an archive, is passed over, and each place can be checked for changes.
+  claim if @contributions.size == @places.size {
+    every at, place in @places { not place.is_stray and @snapshots[at].0 == place }
   }
 
-  // Each part is what was read from its own place, in that place's source.
-  claim if succeeds {
-    every at, place in places {
-      any Source.read_contribution(_, asked, _) returned found {
-        asked == place and identical(found, result[at])
+// Reading this much of a file takes longer than looking at a name in a source.
+const bytes_per_name = 64 * 1024
+
+// Reads the first few of the problems. Confirming them takes a new survey, so they share one, and
+// there are just enough to outweigh it. One for each would be slow with thousands of problems.
+pub fn read_batch(
+  sources: [Source],
+  found: Survey,
+  problems: [Text],
+  ignore: Patterns,
+) -> List<Reading> {
+  var batch = List<Reading>(), cost = 0
+  for problem in problems {
+    reading = read_problem(sources, problem, found.problems[problem], ignore)
+    for (_, snapshot) in reading.snapshots {
+      cost += 1 + snapshot.entries.sum(entry => 1 + entry.stat.size / bytes_per_name)
+    }
+
+    batch.push(reading)
+    if cost >= found.cost { break }
+  }
+
+  batch
+}
+
+fn read_problem(sources: [Source], problem: Str, places: [Place], ignore: Patterns) -> Reading {
+  claim result.problem == problem and result.places == places
+
+  // If no author is left out, each part is what was read from its own place, in that place's
+  // source.
+  claim if result.contributions.size == places.size {
+    Source.read_contribution never failed and every at, place in places {
+      any Source.read_contribution(_, asked, seen, _) returned found {
+        asked == place
+          and seen == result.snapshots[at].1
+          and identical(found, result.contributions[at])
       }
     }
   }
 
-  claim before Source.read_contribution(author, place, _) {
+  claim before Source.read_contribution(author, place, _, _) {
     author.name == sources[place.source].name
   }
 
+  var snapshots = List<(Place, Snapshot)>()
   var contributions = List<Contribution>(), reasons = List<Text>()
   for place in places {
-    contributions.push(sources[place.source].read_contribution(place, ignore)) catch e {
-      match e {
-        Refusal(refusal) => reasons.extend(refusal.reasons)
-        io.Error(failure) => reasons.push(failure.unquoted())
+    source = sources[place.source]
+    {
+      snapshot = source.snapshot(place)
+      snapshots.push((place, snapshot))
+      contributions.push(source.read_contribution(place, snapshot, ignore))
+    } catch e {
+      reasons.append(match e {
+        Refusal(refusal) => refusal.reasons
+        // It was there when it was listed.
+        io.Error(failure) if failure.reason is :missing => describe_changes(sources, [place])
+        io.Error(failure) => [failure.unquoted()]
+      })
+    }
+  }
+
+  Reading { problem, places, snapshots, contributions, reasons }
+}
+
+// Returns every author's part of the problem, given a survey that was made after it was read. If a
+// part couldn't be read, or has arrived, left or changed, the problem is refused, since that part
+// might hide a test or contradict an answer.
+pub fn Reading.confirm(self, sources: [Source], latest: Survey) -> List<Contribution> {
+  // No author is left out.
+  claim if succeeds {
+    identical(result, @contributions) and result.size == @places.size
+  }
+
+  // What was read is just what the survey has for the problem, and none of it is a stray.
+  claim if succeeds {
+    (every place in latest.places_of(@problem) { @places.has(place) and not place.is_stray })
+      and every place in @places { latest.places_of(@problem).has(place) }
+  }
+
+  // Each folder was looked at again, and was as before its tests were read.
+  claim if succeeds {
+    every (place, earlier) in @snapshots {
+      any Source.snapshot(author, asked) returned now {
+        author.name == sources.get(place.source)?.name and asked == place and now == earlier
       }
     }
   }
 
-  if contributions.size < places.size { fail Refusal { reasons } }
-  contributions
+  (before, after) = (Set.of(@places), Set.of(latest.places_of(@problem)))
+  var changed = after.difference(before).keys() + before.difference(after).keys()
+  prove if changed.is_empty() {
+    every place in @places { after.has(place) }
+  }
+
+  spec had_changes = not changed.is_empty()
+  for at, (place, snapshot) in @snapshots {
+    invariant if changed.is_empty() {
+      not had_changes and every (done, earlier) in @snapshots[..at] {
+        not after.has(done)
+          or any Source.snapshot(author, asked) returned now {
+            author.name == sources.get(done.source)?.name and asked == done and now == earlier
+          }
+      }
+    }
+
+    if after.has(place) and sources[place.source].snapshot(place) != snapshot {
+      changed.push(place)
+    }
+  }
+
+  if not changed.is_empty() or @contributions.size < @places.size {
+    changes = Set.of(describe_changes(sources, changed)).difference(Set.of(@reasons))
+    fail Refusal { reasons: @reasons + changes.keys() }
+  }
+
+  @contributions
 }
 
-fn Source.read_contribution(self, place: Place, ignore: Patterns) -> Contribution {
-  claim if place.is_stray { fails }
+pub fn describe_changes(sources: [Source], places: [Place]) -> List<Text> {
+  places.map(place => "{sources[place.source].shown(place.name)} changed during the merge")
+}
 
+fn Source.read_contribution(
+  self,
+  place: Place,
+  snapshot: Snapshot,
+  ignore: Patterns,
+) -> Contribution {
   // All that pairing left out is passed on, to be named in the report.
   claim if succeeds {
     last pairing.pair_files returned found and found.accessories == result.accessories
@@ -134,40 +273,25 @@ fn Source.read_contribution(self, place: Place, ignore: Patterns) -> Contributio
   }
 
   shown = @shown(place.name)
-  if place.is_stray {
-    fail Refusal.of("{shown} may have tests for this problem: unpack it or move it away")
-  }
-
-  folder = @folder.subfolder(place.name)
-  listed = entries_in(folder)
-  paths = regular_files(listed) catch refusal { fail refusal.about(shown) }
+  paths = regular_files(snapshot.entries) catch refusal { fail refusal.about(shown) }
   ignored = Set.of(paths.filter(path => ignore.fit(path)))
-  list_name = paths.first_where(path => path.equals_no_case_ascii(group_list.file_name))
+  list_name = snapshot.list.map(((name, _)) => Text(name))
   paired = pairing.pair_files(paths.filter(path => path != list_name), ignored) catch refusal {
     fail refusal.about(shown)
   }
 
-  list_bytes: List<u8> = if list_name is some(name) { folder.read(name) } else { [] }
-  list = if list_name is some(name) {
-    group_list.parse(list_bytes, Catalog.of_pairs(paired.pairs)) catch Refusal(refusal) {
+  list = if snapshot.list is some((name, bytes)) {
+    group_list.parse(bytes, Catalog.of_pairs(paired.pairs)) catch Refusal(refusal) {
       fail refusal.about("{shown}/{name}")
     }
   } else {
     GroupList {}
   }
 
+  folder = @folder.subfolder(place.name)
   fingerprints = cores.map(paired.pairs, pair => {
     (fingerprint_of(folder, pair.input), fingerprint_of(folder, pair.answer))
   })
-
-  // The list names the tests, so an old list with newer files could make a hidden input an example.
-  // Its bytes are compared, since an edit may keep the size and the time.
-  if list_name is some(name) and folder.read(name) != list_bytes {
-    fail Refusal.of("{shown}/{name} changed during the merge")
-  }
-
-  // A test that moved meanwhile may have been missed, and it may hide another author's example.
-  if entries_in(folder) != listed { fail Refusal.of("{shown} changed during the merge") }
 
   tests = List.filled_by(paired.pairs.size, at => {
     (input, answer) = fingerprints[at]

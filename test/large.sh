@@ -82,3 +82,10 @@ seq -f '--ignore=*%g.DESC' 999 -1 0 |
 sed -n 's/^  jung.odd: left out, as no part of a test: //p' report | tr -d ' ' | tr , '\n' > named
 seq -f '%g.desc' 20000 | LC_ALL=C sort | cmp - named
 [ "$(ls merged/odd | xargs)" = '01.in 01.out groups.txt renumbering.csv' ]
+
+# Listing the sources again for each of 10,000 problems would take minutes.
+seq -f 'han/%g' 10000 | xargs mkdir -p
+seq -f 'han/%g/1.in' 10000 | xargs touch
+seq -f 'han/%g/1.out' 10000 | xargs touch
+timeout 30 "$PROGRAM" han > report
+[ "$(grep -c ': can be merged' report)" = 10000 ]
