@@ -754,6 +754,39 @@ test "nor is one that differs in any one byte" with scenarios {
   })
 }
 
+test "an earlier merge that's back from a Mac is recognized" with scenarios {
+  files = [
+    ("kim/합/1.in", "1 2\n"),
+    ("kim/합/1.out", "3\n"),
+    ("kim/합/groups.txt", "examples: 1\n"),
+    ("lee/합/1.in", "1 2\n"),
+    ("lee/합/1.out", "3\n"),
+  ]
+  with_files(files, () => {
+    apart = unicode.nfd("합")
+    for (name, text) in [
+      ("01.in", "1 2\n"),
+      ("01.out", "3\n"),
+      ("groups.txt", "examples: 01\n"),
+      (
+        "renumbering.csv",
+        "old_input,old_answer,new_test,visibility\nkim/합/1.in,kim/합/1.out,01,public\n",
+      ),
+    ] {
+      write_file("merged/{apart}/{name}", text)
+    }
+
+    expect run_command("--out merged kim")
+      == CommandResult { stdout: "합: already merged, 1 test from 1, 1 example, 0 groups\n" }
+    expect run_command("--out merged kim lee") == CommandResult {
+      exit_code: 1,
+      stderr: "합: stopped\n  merged/{apart} already holds something else: move it away, or choose another --out\n",
+    }
+
+    expect names_in("merged") == [apart]
+  })
+}
+
 test "whatever fails, a problem's folder is whole or isn't there" with scenarios {
   set_time_limit(120s)
   with_authors(() => check_all_or_nothing("-o out kim lee"))
