@@ -787,6 +787,62 @@ test "an earlier merge that's back from a Mac is recognized" with scenarios {
   })
 }
 
+// Each syllable is whole, is all apart, or has just its last letter apart.
+fn spellings_of_addition() -> List<Text> {
+  ["덧", "\u{1103}\u{1165}\u{11ba}", "더\u{11ba}"].flat_map(first => {
+    ["셈", "\u{1109}\u{1166}\u{11b7}", "세\u{11b7}"].map(second => "{first}{second}")
+  })
+}
+
+test "however it's spelled, no problem gets a second folder, and none is renamed" (
+  earlier: List<(u8, Bool)>,
+  in_source: u8,
+) with scenarios {
+  set_time_limit(120s)
+  spellings = spellings_of_addition()
+  is_same = Map.of(earlier.first_items(3), ((at, same)) => (copy spellings[at % 9], same))
+  with_files(one_max, () => {
+    for ending in ["in", "out"] { write_file("kim/{spellings[in_source % 9]}/1.{ending}", "1") }
+    write_file("out/덧세/01.in", "another problem")
+    for name, same in is_same {
+      expect run_command("-o spare kim").exit_code == 0
+      move("spare/덧셈", "out/{name}")
+      if not same { write_file("out/{name}/groups.txt", "examples: 01\n") }
+    }
+
+    files_before = main_host().edit_disk(disk => copy disk.files)
+    result = run_command("-o out kim")
+    stdout = "max: merged, {one_test}"
+    match is_same.values()[..] {
+      [] => expect result == CommandResult { stdout: "{stdout}덧셈: merged, {one_test}" }
+      [true] => expect result
+        == CommandResult { stdout: "{stdout}덧셈: already merged, {one_test}" }
+      else => expect result.exit_code == 1
+        and result.stdout == stdout
+        and result.stderr.starts_with("덧셈: stopped\n")
+    }
+
+    expect names_in("out").count(name => spellings.has(name)) == max(is_same.size, 1)
+    files_after = main_host().edit_disk(disk => copy disk.files)
+    expect files_before.all((path, bytes) => files_after.get(path) == bytes)
+  })
+}
+
+test "nor if its folder comes back while its tests are being read" with scenarios {
+  set_time_limit(120s)
+  name = each(spellings_of_addition())
+  with_files(one_max, () => {
+    for ending in ["in", "out"] { write_file("kim/덧셈/1.{ending}", "1") }
+    expect run_command("-o spare kim").exit_code == 0
+    stall("kim/덧셈/1.in")
+    process = start_and_wait("-o out kim")
+    move("spare/덧셈", "out/{name}")
+    stall(none)
+    expect result_of(process).stdout.ends_with("덧셈: already merged, {one_test}")
+    expect names_in("out") == ["max", name]
+  })
+}
+
 test "whatever fails, a problem's folder is whole or isn't there" with scenarios {
   set_time_limit(120s)
   with_authors(() => check_all_or_nothing("-o out kim lee"))
