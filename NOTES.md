@@ -19,6 +19,7 @@ None.
 13. A backup or an archive's volume, named as README.md says, is never saved as a test.
 14. No pattern changes which groups.txt files are read.
 15. A change to a problem before the last of its tests has been read is merged, or stops that problem.
+16. A run never gives a problem a second folder in the output.
 
 ## Other rules
 - The folder layout, groups.txt and renumbering.csv are our own formats, as README.md gives them.
@@ -44,11 +45,11 @@ None.
 - A link, a pipe or a file that can't be read stops its problem. A link that's directly in a source also stops every problem that it's named after, unless it has the name of code or a document, since it may lead to an archive. So a link to the folder sum_big stops sum too. A source that can't be read at the start stops the whole run before anything is written.
 - A problem is also stopped if a file's lines change between being compared and being copied. A new mode, owner or hard link counts as a change to a file.
 - A whole problem that arrives during a run is reported last, as stopped, and so is a file in no problem's folder, as left out. Either gives exit code 1, unless it comes after the last test has been read.
-- If a source can't be listed again during a run, the problems that were waiting for that are stopped. Small problems are read several at a time, before any of them is saved or reported.
+- If a source or the output can't be listed during a run, the problems that were waiting for that are stopped. Small problems are read several at a time, before any of them is saved or reported.
 - A file that's reported as being in no problem's folder stops every problem that it's named after, so sum_big.zip stops both sum and sum_big. That holds even if its author has a folder for the problem too, with or without `--out`, and even if the problem was merged before.
 - Names that start with a dot, and __MACOSX, are ignored without a word. So are source code and documents outside any problem's folder.
 - Numbers have two digits, or as many as the last one needs.
-- If the output already has a problem with the same files, it's reported as already merged. If they differ, the problem is stopped and the folder is left alone.
+- Several spellings of a problem in the output stop it even if they all have the same files. A new folder's name has its Hangul composed.
 - `--out` and a source can't be inside one another. Runs with the same `--out` take turns.
 - A killed run may leave a private folder whose name starts with .partial-tree in the output. The next run removes it.
 

@@ -36,6 +36,8 @@ lee/sum/input2.txt,lee/sum/output2.txt,02,hidden
 
 The tests are now merged/sum/01.in, 01.out and so on, in the order of the sources and then of their names. Each is the first copy of its input and answer, byte for byte. Only you can read the folder, since it has hidden tests. `merged` can be a source of a later merge, and if it comes first, its tests keep their numbers.
 
+A problem that's in the output already is recognized however its Hangul is composed, as when the folder is back from a Mac. It's `already merged` if it has the same files, and is stopped if they differ or the output has several spellings of it. Nothing there is renamed. Don't copy into the output during a run, since a folder that arrives while problems are being saved may go unseen.
+
 ## Translating old results
 `--translate` prints the site's results under the new numbers. It needs only a folder that `--out` saved, and changes no file. To go on with the example:
 
@@ -178,7 +180,7 @@ It's only tested that a good folder isn't stopped, that pairing is given all of 
 
 **Only tested:**
 - Reading: finding the problems and their files, which problems a file such as sum.zip is named after, passing over clutter, naming habits, comparing input and answer folders, line endings, and groups.txt, which decides what an author made public. Some 200 odd names are tried, to see that each file is in the table, is named in the report or is clutter. Unreadable files are tried too, and a failure at each read.
-- Saving: copying the listed files, and recognizing an earlier merge, which is tried with each byte of its group list and table changed. Simulations check that a problem's folder is whole or absent after a kill, a power cut or a failing disk, and try two runs at once, and an author who edits, moves or adds files during a run.
+- Saving: copying the listed files, and recognizing an earlier merge, which is tried with each byte of its group list and table changed, and with nine spellings of its name. Simulations check that a problem's folder is whole or absent after a kill, a power cut or a failing disk, and try two runs at once, and an author who edits, moves or adds files during a run.
 - Changes during a run: 14 kinds, such as a folder that arrives or a test that moves between authors, are each made at every step up to the reading of the problem's last test.
 - The report, including the total of points, the exit code, and that one problem's stop leaves the others alone.
 - Whole runs are compared with a plain model, which draws two problems from three authors, with contradictions, points, archives, documents, subfolders, seven naming habits, ranges, `*` and tests named by their files.

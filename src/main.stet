@@ -72,14 +72,14 @@ fn run(options: Options) -> Bool {
     fail CannotStart { message: "no problems were found: a SOURCE needs a folder for each" }
   }
 
-  out: Output? = if options.out is some(folder) { Output.open(folder.path()) } else { none }
+  var out: Output? = if options.out is some(folder) { Output.open(folder.path()) } else { none }
   ignore = Patterns(options.ignore.map(pattern => pattern.text()))
   problems = survey.problems.keys().sorted()
   var is_complete = survey.strays.is_empty(), done = 0, latest = copy survey
   while done < problems.size {
     batch = sources.read_batch(authors, survey, problems[done..], ignore)
     done += batch.size
-    is_merged = merge_batch(out, options.sources, batch, edit latest) catch failure {
+    is_merged = merge_batch(edit out, options.sources, batch, edit latest) catch failure {
       for reading in batch { report_stop(reading.problem, [failure.unquoted()]) }
       false
     }
@@ -108,9 +108,14 @@ fn open_all(folders: [cli.File]) -> List<Source> {
   folders.map(folder => Source.open(folder.path(), folder.text()))
 }
 
-// Surveys the sources again, and returns whether every problem was merged. It only fails if the
-// survey does.
-fn merge_batch(out: Output?, folders: [cli.File], batch: [Reading], edit latest: Survey) -> Bool {
+// Returns whether every problem was merged. It only fails if it can't list the sources or the
+// output.
+fn merge_batch(
+  edit out: Output?,
+  folders: [cli.File],
+  batch: [Reading],
+  edit latest: Survey,
+) -> Bool {
   // Each problem is merged from all the places that were found for it after it was read.
   claim before merge_problem(_, _, survey, _) {
     last sources.survey returned found and identical(found, survey)
@@ -121,6 +126,7 @@ fn merge_batch(out: Output?, folders: [cli.File], batch: [Reading], edit latest:
   // The sources are opened again, since a whole one may have been replaced.
   authors = open_all(folders)
   latest = sources.survey(authors)
+  if edit out is some(folder) { folder.look() }
 
   var is_complete = true
   for reading in batch {

@@ -4,12 +4,17 @@ import error
 import file_trees
 import io
 import system
+import unicode
 import ./layout { OutputFile }
 import ./refusal { Refusal }
 import ./sources { Source }
 
 // The folder of merged problems. Other runs wait until this is dropped.
-pub type Output { folder: io.Folder, lock: io.Lock }
+pub type Output {
+  folder: io.Folder,
+  lock: io.Lock,
+  spellings: Map<Text, List<Text>> = Map(),  // each problem's names there, as of the last `look`
+}
 
 pub fn Output.open(path: Path) -> Output {
   folder = io.Folder.open_or_create(path)
@@ -20,17 +25,28 @@ pub fn Output.open(path: Path) -> Output {
   Output { folder, lock }
 }
 
+// Finds the earlier merges, whose Hangul may have been taken apart on a Mac. Several problems can
+// share one look, since no other run saves anything meanwhile.
+pub fn Output.look(edit self) {
+  @spellings = @folder.list_names().group_by(name => unicode.nfc(name))
+}
+
 // Whether an earlier run has saved just these files. Anything else under the problem's name is
 // refused, since results may already have been translated by its numbers.
 pub fn Output.has(self, problem: Str, files: [OutputFile]) -> Bool {
-  if not @folder.exists(problem) { return false }
+  if not @spellings.has(problem) and not @folder.exists(problem) { return false }
 
-  saved = @folder.subfolder(problem)
+  names = @spellings.get(problem) else [problem]
+  [name] = names else fail Refusal.of(
+    "{@folder.name_of(problem)} is there in several spellings of its Hangul: move all but one away, or choose another --out"
+  )
+
+  saved = @folder.subfolder(name)
   is_same = saved.list_names() == files.map(file => file.name).sorted()
     and not cores.map(files, file => is_saved_in(saved, file)).has(false)
   if not is_same {
     fail Refusal.of(
-      "{@folder.name_of(problem)} already holds something else: move it away, or choose another --out"
+      "{@folder.name_of(name)} already holds something else: move it away, or choose another --out"
     )
   }
 
