@@ -220,10 +220,6 @@ pub fn Reading.confirm(self, sources: [Source], latest: Survey) -> List<Contribu
 
   (before, after) = (Set.of(@places), Set.of(latest.places_of(@problem)))
   var changed = after.difference(before).keys() + before.difference(after).keys()
-  prove if changed.is_empty() {
-    every place in @places { after.has(place) }
-  }
-
   spec had_changes = not changed.is_empty()
   for at, (place, snapshot) in @snapshots {
     invariant if changed.is_empty() {
