@@ -59,7 +59,7 @@ None.
 - Nor can it drop two files that only differ in their input and answer folders, since in/2.csv and out/2.csv may well be a test. That holds for backups such as in/1~ and out/1~ too.
 - Rule 8's unread files are those directly in a source. Inside a problem's folder, a pattern can leave out sum or sum.zip.
 - A stopped problem has no note of what would have been left out, as with code and documents.
-- A file that's left out needn't be readable. But like any other, it stops its problem if it changes while that is being read.
+- A file that's left out needn't be readable. But like any other, it stops its problem if it changes during the reading.
 - Case is ignored letter by letter, so `ß` doesn't fit `ss`. A `*` never stands for part of a Hangul syllable, so `세*` doesn't fit 셈.txt.
 - The argument after `--ignore` is always the pattern, even if it starts with a dash. It needn't be UTF-8.
 

@@ -165,7 +165,7 @@ The proofs of merging start from each author's tests and groups as they were rea
 - If a name has both an input and an answer, then whatever is ignored, there's a pair of that name or the problem is stopped. A second input or answer of that name can still be ignored, even if it differs.
 - Two files that were found to differ only in their input and answer folders are never both left out.
 
-It's also proved that no file named groups.txt is left out or taken for a test's file, whatever the patterns are.
+It's also proved that no file named groups.txt is left out or taken for a test's file, whatever the patterns are. Recognizing that name is only tested.
 
 It's only tested that a good folder isn't stopped, that pairing is given all of a folder's files, and that each pair becomes a test of the merge.
 
@@ -179,7 +179,7 @@ It's only tested that a good folder isn't stopped, that pairing is given all of 
 **Checked on every run with `--out`:** the new groups.txt reads back as what was meant, by the program's own reader. Each file still has the same lines when it's copied. The runtime lets the program write only below `--out`. With or without it, a problem's folders, each groups.txt, and the names, sizes and times of the files have to be the same before they're read and after all of its tests have been.
 
 **Only tested:**
-- Reading: finding the problems and their files, which problems a file such as sum.zip is named after, passing over clutter, naming habits, comparing input and answer folders, line endings, and groups.txt, which decides what an author made public. Some 200 odd names are tried, to see that each file is in the table, is named in the report or is clutter. Unreadable files are tried too, and a failure at each read.
+- Reading: finding the problems and their files, which problems a file such as sum.zip is named after, passing over clutter, naming habits, backups and archives' volumes, comparing input and answer folders, line endings, and groups.txt, which decides what an author made public. Some 200 odd names are tried, to see that each file is in the table, is named in the report or is clutter. Unreadable files are tried too, and a failure at each read.
 - Saving: copying the listed files, and recognizing an earlier merge, which is tried with each byte of its group list and table changed, and with nine spellings of its name. Simulations check that a problem's folder is whole or absent after a kill, a power cut or a failing disk, and try two runs at once, and an author who edits, moves or adds files during a run.
 - Changes during a run: 14 kinds, such as a folder that arrives or a test that moves between authors, are each made at every step up to the reading of the problem's last test.
 - The report, including the total of points, the exit code, and that one problem's stop leaves the others alone.
