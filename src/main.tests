@@ -9,27 +9,11 @@ import server/scenarios {
   run_command, write_file,
 }
 import ./model
-
-// Lee repeats Kim's second test with Windows line endings, and names files in another way.
-fn with_authors(scene: fn()) {
-  scenarios.run(main, autostart: false, () => {
-    write_file("kim/sum/1.in", "1 2\n")
-    write_file("kim/sum/1.out", "3\n")
-    write_file("kim/sum/2.in", "5 5\n")
-    write_file("kim/sum/2.out", "10\n")
-    write_file("kim/sum/groups.txt", "examples: 1\ngroup small 30: 1 2\ngroup all 70: @small\n")
-    write_file("lee/sum/input1.txt", "900 100\r\n")
-    write_file("lee/sum/output1.txt", "1000\r\n")
-    write_file("lee/sum/input2.txt", "5 5\r\n")
-    write_file("lee/sum/output2.txt", "10")
-    write_file("lee/sum/groups.txt", "group all: *\r\n")
-    scene()
-  })
+import ./scenes/helpers {
+  files_outside_output, last_call, last_pause, move, names_in, one_max, one_sum, one_test,
+  result_of, run_with_pause, stall, start_and_wait, sum_and_max, sum_summary, with_authors,
+  with_files,
 }
-
-const sum_summary = "3 tests from 4, 1 example, 2 groups\n"
-
-fn names_in(folder: Path) -> List<Text> { main_host().run_function(() => io.list_names(folder)) }
 
 test "two authors' tests become one numbered set" with scenarios {
   with_authors(() => {
@@ -125,23 +109,6 @@ test "clutter is passed over, and other files are named" with scenarios {
     }
   })
 }
-
-fn with_files(files: [(Str, Str)], scene: fn()) {
-  scenarios.run(main, autostart: false, () => {
-    for (path, text) in files { write_file(path, text) }
-    scene()
-  })
-}
-
-const sum_and_max = [
-  ("kim/sum/1.in", "1 2\n"),
-  ("kim/sum/1.out", "3\n"),
-  ("kim/sum/groups.txt", "examples: 1\n"),
-  ("kim/max/1.in", "4 9\n"),
-  ("kim/max/1.out", "9\n"),
-]
-
-const one_test = "1 test from 1, 0 examples, 0 groups\n"
 
 test "an archive stops its problem until it's unpacked" with scenarios {
   with_files(sum_and_max, () => {
@@ -878,9 +845,6 @@ test "without --out, it reports and writes nothing" with scenarios {
   })
 }
 
-const last_pause = 250
-const last_call = 200
-
 test "an edit during the merge never parts an input from its answer" with scenarios {
   set_time_limit(120s)
   with_authors(() => {
@@ -1073,24 +1037,6 @@ test "whatever an author edits, what's saved is the folder as it was or as it be
   })
 }
 
-fn stall(path: Text?) { expect main_host().edit_disk(disk => disk.stall(path)) }
-
-// Gives the command time to get as far as it can.
-fn start_and_wait(arguments: Str) -> scenarios.HostProcess {
-  process = scenarios.start_command(arguments)
-  expect process.wait_for_exit(1s) is none
-  process
-}
-
-fn result_of(process: scenarios.HostProcess) -> CommandResult {
-  exit_code = process.wait_for_exit(1m) else panic("it should have ended")
-  CommandResult { exit_code, stdout: process.stdout(), stderr: process.stderr() }
-}
-
-fn move(from: Str, to: Str) {
-  main_host().run_function(() => io.Folder.open_to_edit(".").rename(from, to))
-}
-
 const hiding_test = [("h.in", "1 2\n"), ("h.out", "3\n")]
 
 test "a folder that arrives while a run waits for its turn stops its problem" with scenarios {
@@ -1194,10 +1140,6 @@ fn rewrite(path: Str, text: Str) {
     file.write_at(0, text)
     file_details.set_metadata(here, path, modified: modified)
   })
-}
-
-fn run_with_pause(arguments: Str, operation: Int, meanwhile: concurrent fn()) -> CommandResult {
-  sim.pause_at_file_operation(operation, 1m, () => run_command(arguments), _ => meanwhile()).0
 }
 
 // Whether the run has yet to read the last test, so that it would find another answer there.
@@ -1320,12 +1262,6 @@ test "a merge agrees with a plain model" (first: model.Problem, second: model.Pr
   })
 }
 
-fn files_outside_output() -> Map<Text, List<u8>> {
-  var files = main_host().edit_disk(disk => copy disk.files)
-  files.retain((path, _) => not path.starts_with("out/"))
-  files
-}
-
 // These are about --ignore.
 
 test "ignored files are named with code and documents, and no pattern is recorded" with scenarios {
@@ -1358,9 +1294,6 @@ test "ignored files are named with code and documents, and no pattern is recorde
       == CommandResult { stdout: "sum: already merged, {report}" }
   })
 }
-
-const one_sum = [("kim/sum/1.in", "1 2\n"), ("kim/sum/1.out", "3\n")]
-const one_max = [("kim/max/1.in", "4 9\n"), ("kim/max/1.out", "9\n")]
 
 test "backups, programs and Korean names can be ignored, without --out too" with scenarios {
   with_files(one_sum, () => {

@@ -1,0 +1,84 @@
+// What the scenes share. A scene is a test that runs the real main on a simulated machine.
+import io
+import sim
+import server/scenarios { CommandResult, main_host, run_command, write_file }
+import ../main
+
+pub fn with_files(files: [(Str, Str)], scene: fn()) {
+  scenarios.run(main.main, autostart: false, () => {
+    for (path, text) in files { write_file(path, text) }
+    scene()
+  })
+}
+
+// Lee repeats Kim's second test with Windows line endings, and names files in another way.
+pub fn with_authors(scene: fn()) {
+  scenarios.run(main.main, autostart: false, () => {
+    write_file("kim/sum/1.in", "1 2\n")
+    write_file("kim/sum/1.out", "3\n")
+    write_file("kim/sum/2.in", "5 5\n")
+    write_file("kim/sum/2.out", "10\n")
+    write_file("kim/sum/groups.txt", "examples: 1\ngroup small 30: 1 2\ngroup all 70: @small\n")
+    write_file("lee/sum/input1.txt", "900 100\r\n")
+    write_file("lee/sum/output1.txt", "1000\r\n")
+    write_file("lee/sum/input2.txt", "5 5\r\n")
+    write_file("lee/sum/output2.txt", "10")
+    write_file("lee/sum/groups.txt", "group all: *\r\n")
+    scene()
+  })
+}
+
+pub const sum_summary = "3 tests from 4, 1 example, 2 groups\n"
+
+pub const one_sum = [("kim/sum/1.in", "1 2\n"), ("kim/sum/1.out", "3\n")]
+pub const one_max = [("kim/max/1.in", "4 9\n"), ("kim/max/1.out", "9\n")]
+
+pub const sum_and_max = [
+  ("kim/sum/1.in", "1 2\n"),
+  ("kim/sum/1.out", "3\n"),
+  ("kim/sum/groups.txt", "examples: 1\n"),
+  ("kim/max/1.in", "4 9\n"),
+  ("kim/max/1.out", "9\n"),
+]
+
+pub const one_test = "1 test from 1, 0 examples, 0 groups\n"
+
+pub fn names_in(folder: Path) -> List<Text> {
+  main_host().run_function(() => io.list_names(folder))
+}
+
+pub fn move(from: Str, to: Str) {
+  main_host().run_function(() => io.Folder.open_to_edit(".").rename(from, to))
+}
+
+pub fn files_outside_output() -> Map<Text, List<u8>> {
+  var files = main_host().edit_disk(disk => copy disk.files)
+  files.retain((path, _) => not path.starts_with("out/"))
+  files
+}
+
+// Reads of this file wait until `stall(none)`.
+pub fn stall(path: Text?) { expect main_host().edit_disk(disk => disk.stall(path)) }
+
+// Gives the command time to get as far as it can.
+pub fn start_and_wait(arguments: Str) -> scenarios.HostProcess {
+  process = scenarios.start_command(arguments)
+  expect process.wait_for_exit(1s) is none
+  process
+}
+
+pub fn result_of(process: scenarios.HostProcess) -> CommandResult {
+  exit_code = process.wait_for_exit(1m) else panic("it should have ended")
+  CommandResult { exit_code, stdout: process.stdout(), stderr: process.stderr() }
+}
+
+// A scene that pauses a run at each of its file operations counts up to this. It then expects that
+// the run ended before that one, so that none was left out.
+pub const last_pause = 250
+
+// The same, for a scene that makes each of a run's calls to the disk fail.
+pub const last_call = 200
+
+pub fn run_with_pause(arguments: Str, operation: Int, meanwhile: concurrent fn()) -> CommandResult {
+  sim.pause_at_file_operation(operation, 1m, () => run_command(arguments), _ => meanwhile()).0
+}
