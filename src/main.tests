@@ -2,7 +2,9 @@
 import unicode
 import server/scenarios { CommandResult, main_host, read_file, run_command, write_file }
 import ./model
-import ./scenes/helpers { files_outside_output, names_in, sum_summary, with_authors, with_files }
+import ./scenes/helpers {
+  files_outside_output, kim_and_lee, names_in, sum_summary, with_authors, with_files,
+}
 
 test "two authors' tests become one numbered set" with scenarios {
   with_authors(() => {
@@ -25,16 +27,13 @@ test "two authors' tests become one numbered set" with scenarios {
 }
 
 test "a contradiction stops that problem alone" with scenarios {
-  with_authors(() => {
-    for (path, text) in [
-      ("kim/max/1.in", "1"),
-      ("kim/max/1.out", "1"),
-      ("lee/max/7", "1\r\n"),
-      ("lee/max/7.a", "2"),
-    ] {
-      write_file(path, text)
-    }
-
+  files = [
+    ("kim/max/1.in", "1"),
+    ("kim/max/1.out", "1"),
+    ("lee/max/7", "1\r\n"),
+    ("lee/max/7.a", "2"),
+  ]
+  with_files(kim_and_lee[..] + files, () => {
     expect run_command("-o out kim lee") == CommandResult {
       exit_code: 1,
       stdout: "sum: merged, {sum_summary}",
@@ -190,7 +189,7 @@ test "a merge agrees with a plain model" (first: model.Problem, second: model.Pr
     with scenarios {
   set_time_limit(120s)
   problems = [("p", first), ("q", second)]
-  scenarios.run(main, autostart: false, () => {
+  with_files([], () => {
     for (name, problem) in problems { problem.write(name) }
     sources_before = files_outside_output()
     result = run_command("-o out kim lee park")

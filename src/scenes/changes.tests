@@ -6,10 +6,9 @@ import unicode
 import server/scenarios {
   CommandResult, main_host, read_file, remove_file, run_command, write_file,
 }
-import ../main
 import ./helpers {
-  last_pause, move, names_in, one_sum, one_test, result_of, run_with_pause, stall, start_and_wait,
-  sum_and_max, with_authors, with_files,
+  last_pause, make_link, move, names_in, one_sum, one_test, result_of, run_with_pause, stall,
+  start_and_wait, sum_and_max, with_authors, with_files, write_test,
 }
 
 test "an edit during the merge never parts an input from its answer" with scenarios {
@@ -81,7 +80,7 @@ fn put_with_example(example: Int) {
 
 test "nor does an edit that keeps each file's size and time" with scenarios {
   set_time_limit(120s)
-  scenarios.run(main.main, autostart: false, () => {
+  with_files([], () => {
     put_with_example(1)
     operation = each(1..=last_pause)
     (result, edit_made) = sim.pause_at_file_operation(
@@ -164,18 +163,16 @@ test "whatever an author edits, what's saved is the folder as it was or as it be
   change = each(Edit.all)
   operation = each(1..=last_operation)
   (before, after) = (files_in_state(change.before), files_in_state(change.after))
-  scenarios.run(main.main, autostart: false, () => {
-    for (path, text) in [
-      ("1.in", "1"),
-      ("1.out", "yes"),
-      ("2.in", "2"),
-      ("2.out", "yes"),
-      ("groups.txt", "examples: 1"),
-    ] {
-      write_file("kim/p/{path}", text)
-    }
-
-    for folder in ["a", "b"] { write_file("lee/p/{folder}/.keep", "") }
+  files = [
+    ("kim/p/1.in", "1"),
+    ("kim/p/1.out", "yes"),
+    ("kim/p/2.in", "2"),
+    ("kim/p/2.out", "yes"),
+    ("kim/p/groups.txt", "examples: 1"),
+    ("lee/p/a/.keep", ""),
+    ("lee/p/b/.keep", ""),
+  ]
+  with_files(files, () => {
     for path, text in before { write_file(path, text) }
     expect run_command("-o before kim lee").exit_code == 0
 
@@ -288,7 +285,7 @@ fn Upset.happen(self) {
     }
     :source_is_replaced => for (from, to) in [("lee", "gone"), ("spare", "lee")] { move(from, to) }
     :archive_arrives => write_file("lee/합_tests.zip", "PK")
-    :link_arrives => main_host().run_function(() => file_details.make_symlink(".keep", "lee/합"))
+    :link_arrives => make_link(".keep", "lee/합")
     :test_arrives => move("spare/합", "kim/합/more")
     :test_moves_back => move("park/합/more", "kim/합/more")
     :test_moves_on => for name in ["2.in", "2.out"] { move("kim/합/{name}", "park/합/{name}") }
@@ -369,9 +366,7 @@ test "a stray or a problem that arrives during a run is reported, and stops no o
 // The problems are called p10, p11 and so on.
 fn write_problems(count: Int) -> List<Text> {
   problems = List.filled_by(count, at => "p{10 + at}")
-  for problem in problems {
-    for ending in ["in", "out"] { write_file("kim/{problem}/1.{ending}", "1") }
-  }
+  for problem in problems { write_test("kim/{problem}/1") }
 
   problems
 }

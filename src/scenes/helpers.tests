@@ -1,4 +1,5 @@
 // What the scenes share. A scene is a test that runs the real main on a simulated machine.
+import file_details
 import io
 import sim
 import server/scenarios { CommandResult, main_host, run_command, write_file }
@@ -12,22 +13,22 @@ pub fn with_files(files: [(Str, Str)], scene: fn()) {
 }
 
 // Lee repeats Kim's second test with Windows line endings, and names files in another way.
-pub fn with_authors(scene: fn()) {
-  scenarios.run(main.main, autostart: false, () => {
-    write_file("kim/sum/1.in", "1 2\n")
-    write_file("kim/sum/1.out", "3\n")
-    write_file("kim/sum/2.in", "5 5\n")
-    write_file("kim/sum/2.out", "10\n")
-    write_file("kim/sum/groups.txt", "examples: 1\ngroup small 30: 1 2\ngroup all 70: @small\n")
-    write_file("lee/sum/input1.txt", "900 100\r\n")
-    write_file("lee/sum/output1.txt", "1000\r\n")
-    write_file("lee/sum/input2.txt", "5 5\r\n")
-    write_file("lee/sum/output2.txt", "10")
-    write_file("lee/sum/groups.txt", "group all: *\r\n")
-    scene()
-  })
-}
+pub const kim_and_lee = [
+  ("kim/sum/1.in", "1 2\n"),
+  ("kim/sum/1.out", "3\n"),
+  ("kim/sum/2.in", "5 5\n"),
+  ("kim/sum/2.out", "10\n"),
+  ("kim/sum/groups.txt", "examples: 1\ngroup small 30: 1 2\ngroup all 70: @small\n"),
+  ("lee/sum/input1.txt", "900 100\r\n"),
+  ("lee/sum/output1.txt", "1000\r\n"),
+  ("lee/sum/input2.txt", "5 5\r\n"),
+  ("lee/sum/output2.txt", "10"),
+  ("lee/sum/groups.txt", "group all: *\r\n"),
+]
 
+pub fn with_authors(scene: fn()) { with_files(kim_and_lee, scene) }
+
+// How the report ends its line for Kim's and Lee's sum.
 pub const sum_summary = "3 tests from 4, 1 example, 2 groups\n"
 
 pub const one_sum = [("kim/sum/1.in", "1 2\n"), ("kim/sum/1.out", "3\n")]
@@ -41,6 +42,7 @@ pub const sum_and_max = [
   ("kim/max/1.out", "9\n"),
 ]
 
+// How the report ends its line for a problem such as those of `one_sum` and `one_max`.
 pub const one_test = "1 test from 1, 0 examples, 0 groups\n"
 
 pub fn names_in(folder: Path) -> List<Text> {
@@ -51,8 +53,24 @@ pub fn move(from: Str, to: Str) {
   main_host().run_function(() => io.Folder.open_to_edit(".").rename(from, to))
 }
 
+pub fn make_link(target: Path, link: Path) {
+  main_host().run_function(() => file_details.make_symlink(target, link))
+}
+
+pub fn make_unreadable(path: Str) {
+  main_host()
+    .run_function(() => file_details.set_metadata(io.Folder.open_to_edit("."), path, mode: 0))
+}
+
+// Writes STEM.in and STEM.out, which both hold 1.
+pub fn write_test(stem: Str) {
+  for ending in ["in", "out"] { write_file("{stem}.{ending}", "1") }
+}
+
+pub fn all_files() -> Map<Text, List<u8>> { main_host().edit_disk(disk => copy disk.files) }
+
 pub fn files_outside_output() -> Map<Text, List<u8>> {
-  var files = main_host().edit_disk(disk => copy disk.files)
+  var files = all_files()
   files.retain((path, _) => not path.starts_with("out/"))
   files
 }

@@ -1,13 +1,10 @@
 // Scenes of --ignore.
-import file_details
-import io
 import unicode
 import server/scenarios { CommandResult, main_host, read_file, run_command, write_file }
-import ../main
 import ../model
 import ./helpers {
-  files_outside_output, last_call, move, names_in, one_max, one_sum, one_test, with_authors,
-  with_files,
+  files_outside_output, last_call, make_link, make_unreadable, move, names_in, one_max, one_sum,
+  one_test, with_authors, with_files,
 }
 
 test "ignored files are named with code and documents, and no pattern is recorded" with scenarios {
@@ -84,7 +81,7 @@ test "patterns don't apply to folders, or to files directly in a source" with sc
 
 test "nor do they apply to links" with scenarios {
   with_files(one_sum, () => {
-    main_host().run_function(() => file_details.make_symlink("1.out", "kim/sum/notes"))
+    make_link("1.out", "kim/sum/notes")
     expect run_command("--ignore notes kim") == CommandResult {
       exit_code: 1,
       stderr: "sum: stopped\n  kim/sum: notes is a link, not a file\n",
@@ -96,8 +93,7 @@ test "an ignored file needn't be readable, and its name may start with a dash" w
   with_files(one_sum, () => {
     path = "kim/sum/-o"
     write_file(path, "x")
-    main_host()
-      .run_function(() => file_details.set_metadata(io.Folder.open_to_edit("."), path, mode: 0))
+    make_unreadable(path)
     expect run_command("--ignore -o -o out kim") == CommandResult {
       stdout: "sum: merged, {one_test}  kim/sum: left out, as no part of a test: -o\n",
     }
@@ -239,7 +235,7 @@ test "a faulty or a second list that may have groups stops its problem all the s
 
 test "a merge with patterns agrees with a plain model" (littered: model.Littered) with scenarios {
   set_time_limit(120s)
-  scenarios.run(main.main, autostart: false, () => {
+  with_files([], () => {
     littered.write()
     sources_before = files_outside_output()
     result = run_command("{littered.options()} -o out kim lee park")

@@ -1,13 +1,13 @@
 // Scenes of reading a problem's folder: which files are tests, which are left out, and which stop
 // it.
 import csv
-import file_details
-import io
 import server/scenarios {
   CommandResult, main_host, read_file, remove_file, run_command, write_file,
 }
-import ../main
-import ./helpers { last_call, move, names_in, one_test, sum_summary, with_authors, with_files }
+import ./helpers {
+  last_call, make_link, make_unreadable, move, names_in, one_test, sum_summary, with_authors,
+  with_files, write_test,
+}
 
 test "a word that ends in input or output says which a file is" with scenarios {
   files = [
@@ -194,11 +194,11 @@ fn odd_names() -> List<Text> {
 test "every test that isn't clutter is in the table, whatever it's called" with scenarios {
   set_time_limit(120s)
   (before, after) = each(("", "-"), ("", "/"), ("deep/er/", "/"))
-  scenarios.run(main.main, autostart: false, () => {
+  with_files([], () => {
     var expected = Set<(Text, Text)>()
     for at, name in odd_names() {
       stem = "kim/p/{before}{name}{after}{at}"
-      for ending in ["in", "out"] { write_file("{stem}.{ending}", "1") }
+      write_test("{stem}")
       if not may_be_ignored(stem) { expected.add(("{stem}.in", "{stem}.out")) }
     }
 
@@ -257,11 +257,8 @@ test "a second group list isn't passed over" with scenarios {
 
 test "a link stops its problem" with scenarios {
   with_authors(() => {
-    main_host().run_function(() => {
-      file_details.make_symlink("1.out", "kim/sum/3.out")
-      file_details.make_symlink("sum", "kim/max")
-    })
-
+    make_link("1.out", "kim/sum/3.out")
+    make_link("sum", "kim/max")
     expect run_command("-o out kim lee") == CommandResult {
       exit_code: 1,
       stderr: """
@@ -280,8 +277,7 @@ test "a file or a folder that can't be read stops its problem" with scenarios {
     write_file("lee/sum/more/1.in", "1 2\n")
     write_file("lee/sum/more/1.out", "3\n")
     path = "lee/{each("sum", "sum/groups.txt", "sum/more", "sum/more/1.in", "sum/more/1.out")}"
-    main_host()
-      .run_function(() => file_details.set_metadata(io.Folder.open_to_edit("."), path, mode: 0))
+    make_unreadable(path)
     result = run_command("-o out kim lee")
     expect result.exit_code == 1 and result.stderr.starts_with("sum: stopped\n  {path}")
     expect names_in("out").is_empty()

@@ -2,12 +2,11 @@
 import sim
 import unicode
 import server/scenarios {
-  CommandResult, check_all_or_nothing, check_concurrent, main_host, read_file, run_command,
-  write_file,
+  CommandResult, check_all_or_nothing, check_concurrent, read_file, run_command, write_file,
 }
 import ./helpers {
-  last_pause, move, names_in, one_max, one_test, result_of, stall, start_and_wait, sum_summary,
-  with_authors, with_files,
+  all_files, last_pause, move, names_in, one_max, one_test, result_of, stall, start_and_wait,
+  sum_summary, with_authors, with_files, write_test,
 }
 
 test "a second run leaves finished problems, and merges those that were mended" with scenarios {
@@ -126,7 +125,7 @@ test "however it's spelled, no problem gets a second folder, and none is renamed
   spellings = spellings_of_addition()
   is_same = Map.of(earlier.first_items(3), ((at, same)) => (copy spellings[at % 9], same))
   with_files(one_max, () => {
-    for ending in ["in", "out"] { write_file("kim/{spellings[in_source % 9]}/1.{ending}", "1") }
+    write_test("kim/{spellings[in_source % 9]}/1")
     write_file("out/덧세/01.in", "another problem")
     for name, same in is_same {
       expect run_command("-o spare kim").exit_code == 0
@@ -134,7 +133,7 @@ test "however it's spelled, no problem gets a second folder, and none is renamed
       if not same { write_file("out/{name}/groups.txt", "examples: 01\n") }
     }
 
-    files_before = main_host().edit_disk(disk => copy disk.files)
+    files_before = all_files()
     result = run_command("-o out kim")
     stdout = "max: merged, {one_test}"
     match is_same.values()[..] {
@@ -147,7 +146,7 @@ test "however it's spelled, no problem gets a second folder, and none is renamed
     }
 
     expect names_in("out").count(name => spellings.has(name)) == max(is_same.size, 1)
-    files_after = main_host().edit_disk(disk => copy disk.files)
+    files_after = all_files()
     expect files_before.all((path, bytes) => files_after.get(path) == bytes)
   })
 }
@@ -156,7 +155,7 @@ test "nor if its folder comes back while its tests are being read" with scenario
   set_time_limit(120s)
   name = each(spellings_of_addition())
   with_files(one_max, () => {
-    for ending in ["in", "out"] { write_file("kim/덧셈/1.{ending}", "1") }
+    write_test("kim/덧셈/1")
     expect run_command("-o spare kim").exit_code == 0
     stall("kim/덧셈/1.in")
     process = start_and_wait("-o out kim")

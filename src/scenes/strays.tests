@@ -1,9 +1,10 @@
 // Scenes of the files and links that are directly in a source, and so in no problem's folder.
-import file_details
 import unicode
-import server/scenarios { CommandResult, main_host, run_command, write_file }
-import ../main
-import ./helpers { move, names_in, one_test, sum_and_max, sum_summary, with_authors, with_files }
+import server/scenarios { CommandResult, run_command, write_file }
+import ./helpers {
+  make_link, move, names_in, one_test, sum_and_max, sum_summary, with_authors, with_files,
+  write_test,
+}
 
 test "an archive stops its problem until it's unpacked" with scenarios {
   with_files(sum_and_max, () => {
@@ -65,9 +66,7 @@ fn is_named_after(file: Str, problem: Str) -> Bool {
 
 // Kim has a good folder for each problem, and Lee only has files that may hold tests.
 fn expect_stops_by_name(problems: [Text], files: [Text]) {
-  for problem in problems {
-    for ending in ["in", "out"] { write_file("kim/{problem}/1.{ending}", "1") }
-  }
+  for problem in problems { write_test("kim/{problem}/1") }
 
   for file in files { write_file("lee/{file}", "PK") }
   result = run_command("-o out {each("kim lee", "lee kim")}")
@@ -126,13 +125,13 @@ test "unread files stop just the problems that they're named after" (
   problems = similar_problems()
   var files = Set<Text>()
   for (at, spelling, tail) in [first] + others { files.add(spelling.of(problems[at]) + tail.text) }
-  scenarios.run(main.main, autostart: false, () => expect_stops_by_name(problems, files.keys()))
+  with_files([], () => expect_stops_by_name(problems, files.keys()))
 }
 
 test "only four marks can follow a problem's name in such a file's" with scenarios {
   set_time_limit(120s)
   codes = List.filled_by(95, at => u8(32 + at)).filter(code => code != '/')
-  scenarios.run(main.main, autostart: false, () => {
+  with_files([], () => {
     expect_stops_by_name(
       codes.map(code => "p{code}x"),
       codes.map(code => "p{code}x{Char(code)}y.zip"),
@@ -145,13 +144,11 @@ test "a link stops every problem that it's named after, unless it's named as a d
   set_time_limit(120s)
   link = each("sum", "SUM.zip", "sum_big.zip", "summary.zip", "sum.pdf", unicode.nfd("셈.7z"))
   problems = similar_problems().map(name => unicode.nfc(name)).sorted()
-  scenarios.run(main.main, autostart: false, () => {
-    for problem in problems {
-      for ending in ["in", "out"] { write_file("kim/{problem}/1.{ending}", "1") }
-    }
+  with_files([], () => {
+    for problem in problems { write_test("kim/{problem}/1") }
 
     write_file("lee/.download", "PK")
-    main_host().run_function(() => file_details.make_symlink(".download", "lee/{link}"))
+    make_link(".download", "lee/{link}")
 
     result = run_command("-o out kim lee")
     stopped = problems.filter(problem => link != "sum.pdf" and is_named_after(link, problem))

@@ -4,7 +4,7 @@ import server/scenarios {
   CommandResult, main_host, read_file, remove_file, run_command, write_file,
 }
 import ../model
-import ./helpers { with_files }
+import ./helpers { all_files, with_files }
 
 const site_and_lee = [
   ("site/sum/1.in", "1 2\n"),
@@ -274,12 +274,12 @@ test "translating agrees with a plain model, and changes no file" (site: model.S
   with_files([], () => {
     site.write()
     _ = run_command("-o out kim lee park")
-    files_before = main_host().edit_disk(disk => copy disk.files)
+    files_before = all_files()
     site.expect_translated(
       run_command("--translate results.csv out"),
       run_command("--translate results.csv --scores out"),
     )
-    expect main_host().edit_disk(disk => copy disk.files) == files_before
+    expect all_files() == files_before
   })
 }
 
