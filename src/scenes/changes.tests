@@ -1,30 +1,22 @@
 // Scenes in which the authors change their folders during a run.
 import file_details
 import io
-import sim
 import unicode
 import server/scenarios {
   CommandResult, main_host, read_file, remove_file, run_command, write_file,
 }
 import ./helpers {
-  last_pause, make_link, move, names_in, one_sum, one_test, result_of, run_with_pause, stall,
-  start_and_wait, sum_and_max, with_authors, with_files, write_test,
+  last_pause, make_link, move, names_in, one_sum, one_test, result_of, run_with_each_pause,
+  run_with_pause, stall, start_and_wait, sum_and_max, with_authors, with_files, write_test,
 }
 
 test "an edit during the merge never parts an input from its answer" with scenarios {
   set_time_limit(120s)
   with_authors(() => {
-    operation = each(1..=last_pause)
-    (result, edit_made) = sim.pause_at_file_operation(
-      operation,
-      1m,
-      () => run_command("-o out kim"),
-      _ => {
-        write_file("kim/sum/2.in", "6 6\n")
-        write_file("kim/sum/2.out", "12\n")
-      },
-    )
-    if operation == last_pause { expect edit_made is none }  // So no operation was left out.
+    result = run_with_each_pause("-o out kim", _ => {
+      write_file("kim/sum/2.in", "6 6\n")
+      write_file("kim/sum/2.out", "12\n")
+    })
 
     if result.exit_code == 0 {
       pair = (read_file("out/sum/02.in"), read_file("out/sum/02.out"))
@@ -39,21 +31,14 @@ test "an edit during the merge never parts an input from its answer" with scenar
 test "an edit during the merge never publishes a hidden input" with scenarios {
   set_time_limit(120s)
   with_authors(() => {
-    operation = each(1..=last_pause)
-    (result, edit_made) = sim.pause_at_file_operation(
-      operation,
-      1m,
-      () => run_command("-o out kim"),
-      _ => {
-        // The example and the hidden test trade names.
-        write_file("kim/sum/1.in", "5 5\n")
-        write_file("kim/sum/1.out", "10\n")
-        write_file("kim/sum/2.in", "1 2\n")
-        write_file("kim/sum/2.out", "3\n")
-        write_file("kim/sum/groups.txt", "examples: 2\n")
-      },
-    )
-    if operation == last_pause { expect edit_made is none }
+    result = run_with_each_pause("-o out kim", _ => {
+      // The example and the hidden test trade names.
+      write_file("kim/sum/1.in", "5 5\n")
+      write_file("kim/sum/1.out", "10\n")
+      write_file("kim/sum/2.in", "1 2\n")
+      write_file("kim/sum/2.out", "3\n")
+      write_file("kim/sum/groups.txt", "examples: 2\n")
+    })
 
     if result.exit_code == 0 {
       example = (read_file("out/sum/groups.txt") else "").lines()[0].trim_prefix("examples: ")
@@ -82,14 +67,7 @@ test "nor does an edit that keeps each file's size and time" with scenarios {
   set_time_limit(120s)
   with_files([], () => {
     put_with_example(1)
-    operation = each(1..=last_pause)
-    (result, edit_made) = sim.pause_at_file_operation(
-      operation,
-      1m,
-      () => run_command("-o out kim"),
-      _ => put_with_example(2),
-    )
-    if operation == last_pause { expect edit_made is none }
+    result = run_with_each_pause("-o out kim", _ => put_with_example(2))
 
     if result.exit_code == 0 {
       example = (read_file("out/p/groups.txt") else "").lines()[0].trim_prefix("examples: ")
@@ -108,17 +86,13 @@ test "a test that's moved while its folder is listed isn't lost" with scenarios 
     for (name, text) in hidden { write_file("lee/sum/a/{name}", text) }
     write_file("lee/sum/b/.keep", "")
 
-    operation = each(1..=last_pause)
-    (result, edit_made) = sim.pause_at_file_operation(
-      operation,
-      1m,
-      () => run_command("kim lee"),
+    result = run_with_each_pause(
+      "kim lee",
       _ => for (name, text) in hidden {
         write_file("lee/sum/b/{name}", text)
         remove_file("lee/sum/a/{name}")
       },
     )
-    if operation == last_pause { expect edit_made is none }
 
     expect result.stdout.starts_with("sum: can be merged, 3 tests from 5, 0 examples")
       or (result.exit_code == 1 and result.stdout.is_empty())
@@ -136,7 +110,8 @@ table Edit  | before: Str                           | after: Str {
   drop_list | "a/1=1 b/1=7 *"                       | "a/1=1 b/1=8"
 }
 
-const last_operation = 400
+// These folders have more tests than `last_pause` allows for.
+const last_pause_of_edits = 400
 
 fn files_in_state(state: Str) -> Map<Text, Text> {
   var files = Map<Text, Text>()
@@ -161,7 +136,6 @@ test "whatever an author edits, what's saved is the folder as it was or as it be
     with scenarios {
   set_time_limit(120s)
   change = each(Edit.all)
-  operation = each(1..=last_operation)
   (before, after) = (files_in_state(change.before), files_in_state(change.after))
   files = [
     ("kim/p/1.in", "1"),
@@ -176,21 +150,15 @@ test "whatever an author edits, what's saved is the folder as it was or as it be
     for path, text in before { write_file(path, text) }
     expect run_command("-o before kim lee").exit_code == 0
 
-    (result, edit_made) = sim.pause_at_file_operation(
-      operation,
-      1m,
-      () => run_command("-o out kim lee"),
-      _ => {
-        for path, _ in before {
-          if not after.has(path) { remove_file(path) }
-        }
+    result = run_with_each_pause("-o out kim lee", _ => {
+      for path, _ in before {
+        if not after.has(path) { remove_file(path) }
+      }
 
-        for path, text in after {
-          if before.get(path) != text { write_file(path, text) }
-        }
-      },
-    )
-    if operation == last_operation { expect edit_made is none }
+      for path, text in after {
+        if before.get(path) != text { write_file(path, text) }
+      }
+    }, last: last_pause_of_edits)
 
     expect run_command("-o after kim lee").exit_code == 0
     if result.exit_code == 0 {
@@ -310,7 +278,7 @@ fn rewrite(path: Str, text: Str) {
 fn is_still_reading(arguments: Str, operation: Int) -> Bool {
   var result = CommandResult {}
   with_files(unsettled, () => {
-    result = run_with_pause(arguments, operation, () => {
+    (result, _) = run_with_pause(arguments, operation, _ => {
       main_host().edit_disk(disk => disk.files["park/합/more/h.out"] = concat(["no!"]))
     })
   })
@@ -331,7 +299,7 @@ test "whatever changes before a problem's last test is read, that's merged or st
   expect operation < last_pause  // So no operation was left out.
   for upset in Upset.all {
     with_files(unsettled, () => {
-      result = run_with_pause(arguments, operation, () => upset.happen())
+      (result, _) = run_with_pause(arguments, operation, _ => upset.happen())
       if result == run_command(arguments.replace("out", "after")) { return }
 
       expect result.exit_code == 1 and result.stderr.contains("합: stopped\n")
@@ -397,8 +365,7 @@ test "a problem takes no more file operations for being one of many" with scenar
   count = each(5, 200)
   with_files([], () => {
     _ = write_problems(count)
-    (result, paused) =
-      sim.pause_at_file_operation(50 * count, 1m, () => run_command("kim"), _ => {})
-    expect result.exit_code == 0 and paused is none
+    (result, was_paused) = run_with_pause("kim", 50 * count, _ => {})
+    expect result.exit_code == 0 and not was_paused
   })
 }

@@ -90,13 +90,46 @@ pub fn result_of(process: scenarios.HostProcess) -> CommandResult {
   CommandResult { exit_code, stdout: process.stdout(), stderr: process.stderr() }
 }
 
-// A scene that pauses a run at each of its file operations counts up to this. It then expects that
-// the run ended before that one, so that none was left out.
+// Holds the run just before its file operation of that number, and calls `meanwhile` with the
+// process. Also returns whether it did, which it doesn't if the run had fewer operations.
+pub fn run_with_pause(
+  arguments: Str,
+  operation: Int,
+  meanwhile: concurrent fn(Int),
+) -> (CommandResult, Bool) {
+  (result, paused) =
+    sim.pause_at_file_operation(operation, 1m, () => run_command(arguments), meanwhile)
+  (result, paused is not none)
+}
+
+// More file operations than a run on a few tests makes.
 pub const last_pause = 250
 
-// The same, for a scene that makes each of a run's calls to the disk fail.
-pub const last_call = 200
+// The scene is repeated with a pause at each operation up to `last`. The run has to end before that
+// one, which shows that none was left out.
+pub fn run_with_each_pause(
+  arguments: Str,
+  meanwhile: concurrent fn(Int),
+  last: Int = last_pause,
+) -> CommandResult {
+  operation = each(1..=last)
+  (result, was_paused) = run_with_pause(arguments, operation, meanwhile)
+  if operation == last { expect not was_paused }
+  result
+}
 
-pub fn run_with_pause(arguments: Str, operation: Int, meanwhile: concurrent fn()) -> CommandResult {
-  sim.pause_at_file_operation(operation, 1m, () => run_command(arguments), _ => meanwhile()).0
+// More calls to the disk than a run on a few tests makes, if it saves nothing.
+const last_call = 200
+
+// The scene is repeated with a failure of each call up to `last`. The run has to end before that
+// one, which shows that none was left out.
+pub fn run_with_each_failure(arguments: Str, last: Int = last_call) -> CommandResult {
+  call = each(0..=last)
+  main_host().edit_disk(disk => disk.failing_calls = [call])
+  result = run_command(arguments)
+  if call == last {
+    expect main_host().edit_disk(disk => not disk.failing_calls.is_empty())
+  }
+
+  result
 }

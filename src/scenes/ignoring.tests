@@ -3,8 +3,8 @@ import unicode
 import server/scenarios { CommandResult, main_host, read_file, run_command, write_file }
 import ../model
 import ./helpers {
-  files_outside_output, last_call, make_link, make_unreadable, move, names_in, one_max, one_sum,
-  one_test, with_authors, with_files,
+  files_outside_output, make_link, make_unreadable, move, names_in, one_max, one_sum, one_test,
+  run_with_each_failure, with_authors, with_files,
 }
 
 test "ignored files are named with code and documents, and no pattern is recorded" with scenarios {
@@ -251,13 +251,7 @@ test "whichever call fails, a list that fits a pattern keeps its groups" with sc
   set_time_limit(120s)
   with_authors(() => {
     whole = run_command("kim lee")
-    call = each(0..=last_call)
-    main_host().edit_disk(disk => disk.failing_calls = [call])
-    result = run_command("--ignore groups.txt kim lee")
+    result = run_with_each_failure("--ignore groups.txt kim lee")
     expect result == whole or (result.exit_code != 0 and result.stdout.is_empty())
-    if call == last_call {
-      // So none was left out.
-      expect main_host().edit_disk(disk => not disk.failing_calls.is_empty())
-    }
   })
 }

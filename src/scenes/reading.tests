@@ -1,12 +1,10 @@
 // Scenes of reading a problem's folder: which files are tests, which are left out, and which stop
 // it.
 import csv
-import server/scenarios {
-  CommandResult, main_host, read_file, remove_file, run_command, write_file,
-}
+import server/scenarios { CommandResult, read_file, remove_file, run_command, write_file }
 import ./helpers {
-  last_call, make_link, make_unreadable, move, names_in, one_test, sum_summary, with_authors,
-  with_files, write_test,
+  make_link, make_unreadable, move, names_in, one_test, run_with_each_failure, sum_summary,
+  with_authors, with_files, write_test,
 }
 
 test "a word that ends in input or output says which a file is" with scenarios {
@@ -293,13 +291,7 @@ test "whichever call fails, no author's test is passed over" with scenarios {
     whole = run_command("kim lee")
     expect whole.stdout.starts_with("sum: can be merged, 3 tests from 5, 0 examples, 2 groups\n")
 
-    call = each(0..=last_call)
-    main_host().edit_disk(disk => disk.failing_calls = [call])
-    result = run_command("kim lee")
+    result = run_with_each_failure("kim lee")
     expect result == whole or (result.exit_code != 0 and result.stdout.is_empty())
-    if call == last_call {
-      // So none was left out.
-      expect main_host().edit_disk(disk => not disk.failing_calls.is_empty())
-    }
   })
 }

@@ -5,8 +5,8 @@ import server/scenarios {
   CommandResult, check_all_or_nothing, check_concurrent, read_file, run_command, write_file,
 }
 import ./helpers {
-  all_files, last_pause, move, names_in, one_max, one_test, result_of, stall, start_and_wait,
-  sum_summary, with_authors, with_files, write_test,
+  all_files, move, names_in, one_max, one_test, result_of, run_with_each_pause, stall,
+  start_and_wait, sum_summary, with_authors, with_files, write_test,
 }
 
 test "a second run leaves finished problems, and merges those that were mended" with scenarios {
@@ -174,15 +174,7 @@ test "whatever fails, a problem's folder is whole or isn't there" with scenarios
 test "the next run removes what a killed one left" with scenarios {
   set_time_limit(120s)
   with_authors(() => {
-    operation = each(1..=last_pause)
-    (_, killed) = sim.pause_at_file_operation(
-      operation,
-      1m,
-      () => run_command("-o out kim"),
-      caller => sim.kill(caller),
-    )
-    if operation == last_pause { expect killed is none }
-
+    _ = run_with_each_pause("-o out kim", process => { _ = sim.kill(process) })
     expect run_command("-o out kim").exit_code == 0
     expect names_in("out") == ["sum"]
   })

@@ -1,10 +1,8 @@
 // Scenes of --translate and --scores.
 import unicode
-import server/scenarios {
-  CommandResult, main_host, read_file, remove_file, run_command, write_file,
-}
+import server/scenarios { CommandResult, read_file, remove_file, run_command, write_file }
 import ../model
-import ./helpers { all_files, with_files }
+import ./helpers { all_files, run_with_each_failure, with_files }
 
 const site_and_lee = [
   ("site/sum/1.in", "1 2\n"),
@@ -334,16 +332,9 @@ test "whichever call fails, no result is translated wrongly" with scenarios {
     whole = run_command("--translate results.csv --scores merged")
     expect whole.stdout.ends_with("\n1,max,100,100,\n2,sum,30,30,\n")
 
-    last = 100
-    call = each(0..=last)
-    main_host().edit_disk(disk => disk.failing_calls = [call])
-    result = run_command("--translate results.csv --scores merged")
+    result = run_with_each_failure("--translate results.csv --scores merged", last: 100)
     expect result == whole or result.exit_code is 1 | 2
     expect result.stdout.lines().all(line => whole.stdout.lines().has(line))
-    if call == last {
-      // So none was left out.
-      expect main_host().edit_disk(disk => not disk.failing_calls.is_empty())
-    }
   })
 }
 
