@@ -60,7 +60,7 @@ test "whatever its word starts with, an answer is never called an input" (start:
   }
 }
 
-test "where something else does, the ending is only part of the test's name" {
+test "where something else says input or answer, a word's ending is only part of the test's name" {
   word = "no{each(joinable_words)}"
   for (input, answer) in [
     ("{word}1.in", "{word}1.out"),
@@ -94,7 +94,7 @@ test "a data file is never passed over, unless it's a known one" {
   expect classify(each("renumbering.csv", "problem.xml")) == :accessory
 }
 
-test "nor is an archive or plain text" {
+test "an archive or plain text is never passed over" {
   extension = each(
     "zip",
     "7z",
@@ -141,7 +141,9 @@ test "in no habit is a backup or an archive of a test's file taken for one, or p
   }
 }
 
-test "nor is that of any other file" (name: Text) {
+test "a backup or an archive of any file is neither taken for a test's nor passed over" (
+  name: Text,
+) {
   for start in ["", "in/", "output", "1.in", "gen.py"] {
     for ending in endings_of_copies() { expect classify("{start}{name}{ending}") == :unknown }
   }
@@ -162,7 +164,7 @@ test "a test's name may still have an archive's extension or a ~ in it" {
   expect classify(path) is :test_file(:input, _)
 }
 
-test "it doesn't guess" {
+test "a name that says neither input nor answer, or both, isn't guessed at" {
   path = each("group.txt", "1.q", "tests.zip", "input.7z", "output_in_range.txt", "in/out1.txt")
   expect classify(path) == :unknown
 }

@@ -126,7 +126,10 @@ test "no two folders' documents are left out if they may be a test" {
   }
 }
 
-test "nor are any among many" (folders: List<Folders>, documents: List<Document>) {
+test "among many documents, no two are left out if they may be a test" (
+  folders: List<Folders>,
+  documents: List<Document>,
+) {
   var files = List<Located>()
   for path in folders.first_items(12) {
     for document in documents.first_items(3) { files.push(Located { folders: path, document }) }
@@ -135,7 +138,7 @@ test "nor are any among many" (folders: List<Folders>, documents: List<Document>
   expect_no_test_left_out(files)
 }
 
-test "nor are they in any folders that mean input and answer" {
+test "two documents of one name aren't left out of any folders that mean input and answer" {
   input = each("in", "inp", "input", "inputs", "입력")
   answer = each("out", "output", "outputs", "출력", "ans", "answer", "answers", "expected", "정답")
   file = each("1.py", "a.ini", "my_thumbs.db", "readme", "problem.json", "input.tex")

@@ -77,7 +77,7 @@ test "a * that stands for one test's extensions doesn't choose another test" {
   )
 }
 
-test "nor does it if the file is spelled in another way" {
+test "a * that fits a test's file in another spelling doesn't choose another test" {
   paths = "in/01.txt out/01.txt in/01_big.txt out/01_big.txt"
   expect select_among(paths, each("1.*", "./01.*", "IN/01.*")) fails Refusal { .. }
   expect select_among(paths, "1_*") == ["in/01_big.txt"]

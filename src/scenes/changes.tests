@@ -63,7 +63,7 @@ fn put_with_example(example: Int) {
   })
 }
 
-test "nor does an edit that keeps each file's size and time" with scenarios {
+test "an edit that keeps each file's size and time never publishes a hidden input" with scenarios {
   set_time_limit(120s)
   with_files([], () => {
     put_with_example(1)
@@ -191,7 +191,8 @@ test "a folder that arrives while a run waits for its turn stops its problem" wi
   })
 }
 
-test "so does a test that moves between authors while a third one's is read" with scenarios {
+test "a test that moves between authors while a third one's is read stops its problem"
+    with scenarios {
   with_files(sum_and_max, () => {
     for path in ["park/sum/1.in", "park/sum/1.out"] { write_file(path, "1") }
     for (name, text) in hiding_test { write_file("lee/sum/{name}", text) }

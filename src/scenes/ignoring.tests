@@ -79,7 +79,7 @@ test "patterns don't apply to folders, or to files directly in a source" with sc
   })
 }
 
-test "nor do they apply to links" with scenarios {
+test "patterns don't apply to links" with scenarios {
   with_files(one_sum, () => {
     make_link("1.out", "kim/sum/notes")
     expect run_command("--ignore notes kim") == CommandResult {
@@ -139,7 +139,7 @@ test "no pattern publishes an example by dropping the test that hides it" with s
   })
 }
 
-test "nor by dropping one whose words end in input and output" with scenarios {
+test "no pattern drops a hidden test whose words end in input and output" with scenarios {
   files = [
     ("kim/sum/groups.txt", "examples: 1\ngroup all 100: *\n"),
     ("lee/sum/testinput1.txt", "1 2\n"),
@@ -157,7 +157,7 @@ test "nor by dropping one whose words end in input and output" with scenarios {
   })
 }
 
-test "a list that has groups is read, even if it fits a pattern" with scenarios {
+test "a problem's groups.txt is read, even if it fits a pattern" with scenarios {
   with_files(one_sum, () => {
     write_file("kim/sum/{each("groups.txt", "GROUPS.TXT")}", "examples: 1\ngroup all 100: *\n")
     for path in ["notes.txt", "old/my_groups.txt"] { write_file("kim/sum/{path}", "group old: 1") }
@@ -173,7 +173,8 @@ test "a list that has groups is read, even if it fits a pattern" with scenarios 
   })
 }
 
-test "a list in a subfolder stops its problem, and one with only examples is read" with scenarios {
+test "despite a pattern, a groups.txt is read at the top, and stops its problem in a subfolder"
+    with scenarios {
   files = [
     ("kim/sum/groups.txt", "group all 100: *\n"),
     ("lee/sum/tests/1.in", "5 5\n"),
@@ -219,8 +220,7 @@ test "no pattern changes what becomes of a groups.txt, wherever it is and whatev
 
 type ListFault = misspelled | not_utf8 | second
 
-test "a faulty or a second list that may have groups stops its problem all the same"
-    with scenarios {
+test "a faulty or a second groups.txt stops its problem, even if it fits a pattern" with scenarios {
   with_files(one_sum, () => {
     match each(ListFault.all) {
       :misspelled => write_file("kim/sum/groups.txt", "grop all: 1")

@@ -60,7 +60,7 @@ test "an earlier merge with other examples isn't taken for this one" with scenar
   })
 }
 
-test "nor is one that differs in any one byte" with scenarios {
+test "an earlier merge that differs in any one byte isn't taken for this one" with scenarios {
   set_time_limit(120s)
   path = "out/sum/{each("01.in", "02.out", "groups.txt", "renumbering.csv")}"
   with_authors(() => {
@@ -151,7 +151,8 @@ test "however it's spelled, no problem gets a second folder, and none is renamed
   })
 }
 
-test "nor if its folder comes back while its tests are being read" with scenarios {
+test "a problem gets no second folder if its first comes back while its tests are read"
+    with scenarios {
   set_time_limit(120s)
   name = each(spellings_of_addition())
   with_files(one_max, () => {

@@ -128,7 +128,8 @@ test "unread files stop just the problems that they're named after" (
   with_files([], () => expect_stops_by_name(problems, files.keys()))
 }
 
-test "only four marks can follow a problem's name in such a file's" with scenarios {
+test "only four marks can follow a problem's name in the name of a file that stops it"
+    with scenarios {
   set_time_limit(120s)
   codes = List.filled_by(95, at => u8(32 + at)).filter(code => code != '/')
   with_files([], () => {
