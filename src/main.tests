@@ -3,7 +3,8 @@ import unicode
 import server/scenarios { CommandResult, main_host, read_file, run_command, write_file }
 import ./model
 import ./scenes/helpers {
-  files_outside_output, kim_and_lee, names_in, sum_summary, with_authors, with_files,
+  files_outside_output, kim_and_lee, names_in, one_max, one_sum, one_test, sum_summary,
+  with_authors, with_files,
 }
 
 test "two authors' tests become one numbered set" with scenarios {
@@ -136,6 +137,54 @@ test "a Korean name from a Mac is the same problem" with scenarios {
   })
 }
 
+test "answers that differ by a trailing space contradict, and by a line ending don't"
+    with scenarios {
+  files = [
+    ("lee/sum/input1.txt", "1 2\r\n"),
+    ("lee/sum/output1.txt", "3 \r\n"),
+    ("lee/max/01", "4 9"),
+    ("lee/max/01.a", "9\r"),
+  ]
+  with_files(one_sum[..] + one_max + files, () => {
+    expect run_command("--out merged kim lee") == CommandResult {
+      exit_code: 1,
+      stdout: "max: merged, 1 test from 2, 0 examples, 0 groups\n",
+      stderr: """
+        sum: stopped
+          the input kim/sum/1.in = lee/sum/input1.txt has different answers: kim/sum/1.out against lee/sum/output1.txt
+
+        """,
+    }
+  })
+}
+
+test "disputed points, or a range that misses a test, stop just that problem" with scenarios {
+  files = [
+    ("kim/sum/groups.txt", "group small 30: 1\n"),
+    ("lee/sum/1.in", "5 5\n"),
+    ("lee/sum/1.out", "10\n"),
+    ("lee/sum/groups.txt", "group Small 40: 1\n"),
+    ("kim/min/1.in", "4 9\n"),
+    ("kim/min/1.out", "4\n"),
+    ("kim/min/3.in", "7 1\n"),
+    ("kim/min/3.out", "1\n"),
+    ("kim/min/groups.txt", "group all 100: 1..3\n"),
+  ]
+  with_files(one_sum[..] + one_max + files, () => {
+    expect run_command("kim lee") == CommandResult {
+      exit_code: 1,
+      stdout: "max: can be merged, {one_test}",
+      stderr: """
+        min: stopped
+          kim/min/groups.txt: line 1: there's no test 2
+        sum: stopped
+          the group small is worth 30 in kim/sum, but 40 in lee/sum
+
+        """,
+    }
+  })
+}
+
 test "a source that can't be read stops everything" with scenarios {
   with_authors(() => {
     expect run_command("-o out kim park")
@@ -157,7 +206,7 @@ test "the output and a source can't be inside one another" with scenarios {
 
 test "the output can't be inside a later source either" with scenarios {
   with_authors(() => {
-    expect run_command("-o lee/merged kim lee") == CommandResult {
+    expect run_command("{each("-o", "--out")} lee/merged kim lee") == CommandResult {
       exit_code: 2,
       stderr: "merge-tests: --out and lee can't be inside one another\n",
     }

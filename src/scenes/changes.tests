@@ -6,8 +6,9 @@ import server/scenarios {
   CommandResult, main_host, read_file, remove_file, run_command, write_file,
 }
 import ./helpers {
-  last_pause, make_link, move, names_in, one_sum, one_test, result_of, run_with_each_pause,
-  run_with_pause, stall, start_and_wait, sum_and_max, with_authors, with_files, write_test,
+  last_pause, make_link, make_unreadable, move, names_in, one_sum, one_test, result_of,
+  run_with_each_pause, run_with_pause, stall, start_and_wait, sum_and_max, with_authors, with_files,
+  write_test,
 }
 
 test "an edit during the merge never parts an input from its answer" with scenarios {
@@ -329,6 +330,37 @@ test "a stray or a problem that arrives during a run is reported, and stops no o
       stdout: "sum: merged, {one_test}",
       stderr,
     }
+  })
+}
+
+test "if the output can't be listed, the waiting problem is stopped, and an arrival is reported"
+    with scenarios {
+  with_files(one_sum, () => {
+    stall("kim/sum/1.in")
+    process = start_and_wait("--out merged kim")
+    write_file("kim/tests.zip", "")
+    make_unreadable("merged")
+    stall(none)
+    expect result_of(process) == CommandResult {
+      exit_code: 1,
+      stderr: """
+        sum: stopped
+          merged: access is denied
+        kim/tests.zip is left out, since it's in no problem's folder
+
+        """,
+    }
+  })
+}
+
+test "if a source can't be listed again, the waiting problem is stopped" with scenarios {
+  with_files(one_sum[..] + [("lee/.keep", "")], () => {
+    stall("kim/sum/1.in")
+    process = start_and_wait("--out merged kim lee")
+    move("lee", "gone")
+    stall(none)
+    expect result_of(process)
+      == CommandResult { exit_code: 1, stderr: "sum: stopped\n  lee: no such file or folder\n" }
   })
 }
 

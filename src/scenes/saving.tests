@@ -110,6 +110,28 @@ test "an earlier merge that's back from a Mac is recognized" with scenarios {
   })
 }
 
+test "two spellings in the output stop a problem, even if both have its files" with scenarios {
+  with_files(one_max[..] + [("kim/합/1.in", "1 2\n"), ("kim/합/1.out", "3\n")], () => {
+    table = "old_input,old_answer,new_test,visibility\nkim/합/1.in,kim/합/1.out,01,hidden\n"
+    for folder in ["merged/합", unicode.nfd("merged/합")] {
+      write_file("{folder}/01.in", "1 2\n")
+      write_file("{folder}/01.out", "3\n")
+      write_file("{folder}/groups.txt", "examples:\n")
+      write_file("{folder}/renumbering.csv", table)
+    }
+
+    expect run_command("--out merged kim") == CommandResult {
+      exit_code: 1,
+      stdout: "max: merged, {one_test}",
+      stderr: """
+        합: stopped
+          merged/합 is there in several spellings of its Hangul: move all but one away, or choose another --out
+
+        """,
+    }
+  })
+}
+
 // Each syllable is whole, is all apart, or has just its last letter apart.
 fn spellings_of_addition() -> List<Text> {
   ["덧", "\u{1103}\u{1165}\u{11ba}", "더\u{11ba}"].flat_map(first => {

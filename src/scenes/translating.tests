@@ -2,7 +2,7 @@
 import unicode
 import server/scenarios { CommandResult, read_file, remove_file, run_command, write_file }
 import ../model
-import ./helpers { all_files, run_with_each_failure, with_files }
+import ./helpers { all_files, one_sum, run_with_each_failure, with_files }
 
 const site_and_lee = [
   ("site/sum/1.in", "1 2\n"),
@@ -125,6 +125,51 @@ test "what's printed can be translated again after the next merge" with scenario
   })
 }
 
+test "tests in mixed habits are numbered by their names, and translated by their paths"
+    with scenarios {
+  files = [
+    ("kim/sum/10", "10 10\n"),
+    ("kim/sum/10.a", "20\n"),
+    ("kim/sum/sum.in.3", "3 3\n"),
+    ("kim/sum/sum.out.3", "6\n"),
+    ("kim/sum/secret/4/input.txt", "4 4\n"),
+    ("kim/sum/secret/4/output.txt", "8\n"),
+    ("kim/sum/Big_01_in.txt", "900 100\n"),
+    ("kim/sum/big 1 expected.txt", "1000\n"),
+    ("kim/sum/2.inp", "2 2\n"),
+    ("kim/sum/02.sol", "4\n"),
+    ("kim/sum/groups.txt", "examples: 2.inp\ngroup all 100: 10 big_* secret/* sum_3..3\n"),
+  ]
+  with_files(files, () => {
+    expect run_command("--out merged kim")
+      == CommandResult { stdout: "sum: merged, 5 tests from 5, 1 example, 1 group\n" }
+
+    write_file(
+      "results.csv",
+      """
+        submission,test,verdict,ms
+        7,kim/sum/sum.in.3,AC,3
+        7,kim/sum/secret/4/input.txt,AC,4
+        7,kim/sum/Big_01_in.txt,TLE,2000
+        7,kim/sum/10,AC,10
+        7,kim/sum/2.inp,AC,2
+
+        """,
+    )
+    expect run_command("--translate results.csv merged") == CommandResult {
+      stdout: """
+        submission,test,verdict,ms
+        7,merged/sum/01.in,AC,2
+        7,merged/sum/02.in,AC,10
+        7,merged/sum/03.in,TLE,2000
+        7,merged/sum/04.in,AC,4
+        7,merged/sum/05.in,AC,3
+
+        """,
+    }
+  })
+}
+
 // Writes merged/NAME with `count` tests, and a table that has Kim's first `listed`.
 fn write_saved(name: Str, count: Int, listed: Int, groups: Str = "examples:\n") {
   var table = "old_input,old_answer,new_test,visibility\n"
@@ -223,6 +268,45 @@ test "--scores prints each submission's points and the tests to judge" with scen
     expect run_command("--scores {each("merged", "--out new site")}") == CommandResult {
       exit_code: 2,
       stderr: "merge-tests: --scores needs --translate (see --help)\n",
+    }
+  })
+}
+
+test "an inclusion that was written out is scored by the tests that it stood for" with scenarios {
+  files = [
+    ("kim/sum/2.in", "900 100\n"),
+    ("kim/sum/2.out", "1000\n"),
+    ("kim/sum/groups.txt", "group small 30: 1\ngroup large 70: @small 2\n"),
+    ("lee/sum/1.in", "5 5\n"),
+    ("lee/sum/1.out", "10\n"),
+    ("lee/sum/2.in", "9 9\n"),
+    ("lee/sum/2.out", "18\n"),
+    ("lee/sum/groups.txt", "group SMALL: 1\n"),
+  ]
+  with_files(one_sum[..] + files, () => {
+    expect run_command("--out merged kim lee") == CommandResult {
+      stdout: """
+        sum: merged, 4 tests from 4, 0 examples, 2 groups
+          large now lists the tests that it had from small, since @small would add others
+          lee/sum/2.in is hidden and in no group
+
+        """,
+    }
+
+    write_file(
+      "results.csv",
+      """
+        submission,test,verdict
+        7,kim/sum/1.in,AC
+        7,kim/sum/2.in,AC
+        7,lee/sum/1.in,WA
+        8,kim/sum/1.in,AC
+        8,lee/sum/2.in,WA
+
+        """,
+    )
+    expect run_command("--translate results.csv --scores merged") == CommandResult {
+      stdout: "submission,problem,points,possible,to_judge\n7,sum,70,70,\n8,sum,0,100,02 03\n",
     }
   })
 }
