@@ -8,6 +8,7 @@ import unicode
 import ./layout { OutputFile }
 import ./refusal { Refusal }
 import ./sources { Source }
+import ./streaming
 
 // The folder of merged problems. Other runs wait until this is dropped.
 pub type Output {
@@ -63,13 +64,13 @@ fn is_saved_in(folder: io.Folder, file: OutputFile) -> Bool {
 
   // A test's file has to have the same lines.
   claim if succeeds and file.contents is :copied(_, expected) {
-    any sources.fingerprint_of(_, name) returned found {
+    any streaming.fingerprint_of(_, name) returned found {
       name == file.name and result == (found == expected)
     }
   }
 
   match file.contents {
-    :copied(_, expected) => sources.fingerprint_of(folder, file.name) == expected
+    :copied(_, expected) => streaming.fingerprint_of(folder, file.name) == expected
     :written(bytes) => folder.read(file.name) == bytes
   }
 }
@@ -80,7 +81,7 @@ pub fn Output.sync(self) { @folder.sync() }
 
 // Saves the problem's folder whole or not at all, and never over anything. Only its owner may read
 // it, since it has hidden tests.
-pub fn Output.save(self, problem: Str, files: [OutputFile], authors: [Source]) {
+pub fn Output.save(self, problem: Str, files: [OutputFile], sources: [Source]) {
   options = system.TreeOptions {
     max_total_bytes: Size.largest(),
     max_entries: Size.largest(),
@@ -90,7 +91,7 @@ pub fn Output.save(self, problem: Str, files: [OutputFile], authors: [Source]) {
   file_trees.save_tree_in_with(@folder, problem, options, tree => {
     for file in files {
       tree.add_file(file.name, add => match file.contents {
-        :copied(from, expected) => sources.read_again(authors, from, expected, add)
+        :copied(from, expected) => streaming.read_again(sources, from, expected, add)
         :written(bytes) => add(bytes)
       })
     }

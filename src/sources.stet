@@ -5,7 +5,6 @@ import file_details
 import io
 import system { FileTime }
 import unicode
-import ./fingerprint { Fingerprint, Fingerprinter }
 import ./group_list { GroupList }
 import ./merge { Contribution, SourceFile, SourceTest }
 import ./names
@@ -15,9 +14,10 @@ import ./patterns { Patterns }
 import ./refusal { Refusal }
 import ./saved
 import ./selectors { Catalog }
+import ./streaming { fingerprint_of }
 
 // One author's folder, which has a folder for each problem. `name` is as the operator wrote it.
-pub type Source { name: Text, folder: io.Folder }
+pub type Source { pub readonly name: Text, pub readonly folder: io.Folder }
 
 pub fn Source.open(path: Path, name: Str) -> Source {
   Source { name: tidied(name), folder: io.Folder.open_to_read(path) }
@@ -38,6 +38,8 @@ test tidied {
 }
 
 fn Source.shown(self, path: Str) -> Text { "{@name}/{path}" }
+
+pub fn describe_change(shown: Str) -> Text { "{shown} changed during the merge" }
 
 // What a source has for a problem: its folder, or a stray or a link that's named after it.
 pub data Place { source: Size, name: Text, is_stray: Bool }
@@ -245,7 +247,7 @@ pub fn Reading.confirm(self, sources: [Source], latest: Survey) -> List<Contribu
 }
 
 pub fn describe_changes(sources: [Source], places: [Place]) -> List<Text> {
-  places.map(place => "{sources[place.source].shown(place.name)} changed during the merge")
+  places.map(place => describe_change(sources[place.source].shown(place.name)))
 }
 
 fn Source.read_contribution(
@@ -346,41 +348,4 @@ fn regular_files(entries: [io.Entry]) -> List<Text> {
   }
 
   entries.map(entry => entry.name)
-}
-
-pub fn fingerprint_of(folder: io.Folder, path: Str) -> Fingerprint {
-  var fingerprinter = Fingerprinter()
-  read_chunks(folder, path, chunk => fingerprinter.add(chunk))
-  fingerprinter.finish()
-}
-
-fn read_chunks<E>(folder: io.Folder, path: Str, add: fn([u8]) fails E) {
-  file = folder.open(path)
-  size = file.size()
-  file.read_with(add) catch io.Error(failure) {
-    // A read that meets the file's end too soon only says that it's busy.
-    if failure.reason is :busy and file.size() < size {
-      fail Refusal.of("{folder.name_of(path)} changed during the merge")
-    }
-
-    fail failure
-  }
-}
-
-// Passes a file on in chunks, and then fails unless it still holds what the merge was decided by.
-// Otherwise an author's edit could part an input from its answer, or put a hidden one in an
-// example.
-pub fn read_again<E>(
-  sources: [Source],
-  file: SourceFile,
-  expected: Fingerprint,
-  add: fn([u8]) fails E,
-) {
-  var fingerprinter = Fingerprinter()
-  read_chunks(sources[file.source].folder, file.path, chunk => {
-    fingerprinter.add(chunk)
-    add(chunk)
-  })
-
-  if fingerprinter.finish() != expected { fail Refusal.of("{file.shown} changed during the merge") }
 }
