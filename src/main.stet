@@ -13,7 +13,8 @@ import ./results { Results }
 import ./saved
 import ./scoring
 import ./sheet
-import ./sources { Reading, Source, Survey }
+import ./sources { Reading, Source }
+import ./surveying { Survey }
 import ./translation { Translator }
 
 // Merges the authors' tests for each problem into one numbered set.
@@ -66,7 +67,7 @@ fn run(options: Options) -> Bool {
 
   if options.out is some(out) { refuse_overlap(out.path(), options.sources) }
   authors = open_all(options.sources)
-  survey = sources.survey(authors)
+  survey = surveying.survey(authors)
   report_strays(survey.strays)
   if survey.problems.is_empty() {
     fail CannotStart { message: "no problems were found: a SOURCE needs a folder for each" }
@@ -98,7 +99,7 @@ fn report_arrivals(authors: [Source], first: Survey, latest: Survey) -> Bool {
 
   problems = latest.problems.keys().filter(problem => not first.problems.has(problem))
   for problem in problems {
-    report_stop(problem, sources.describe_changes(authors, latest.problems[problem]))
+    report_stop(problem, surveying.describe_changes(authors, latest.problems[problem]))
   }
 
   not strays.is_empty() or not problems.is_empty()
@@ -118,14 +119,14 @@ fn merge_batch(
 ) -> Bool {
   // Each problem is merged from all the places that were found for it after it was read.
   claim before merge_problem(_, _, survey, _) {
-    last sources.survey returned found and identical(found, survey)
+    last surveying.survey returned found and identical(found, survey)
   }
 
   claim sources.read_problem never called
 
   // The sources are opened again, since a whole one may have been replaced.
   authors = open_all(folders)
-  latest = sources.survey(authors)
+  latest = surveying.survey(authors)
   if edit out is some(folder) { folder.look() }
 
   var is_complete = true
