@@ -7,13 +7,14 @@ import unicode
 import ./layout
 import ./output { Output }
 import ./patterns { Patterns }
+import ./reading { Reading, read_batch }
 import ./refusal { Refusal }
 import ./merge { Merged }
 import ./results { Results }
 import ./saved
 import ./scoring
 import ./sheet
-import ./sources { Reading, Source }
+import ./sources { Source }
 import ./surveying { Survey }
 import ./translation { Translator }
 
@@ -78,7 +79,7 @@ fn run(options: Options) -> Bool {
   problems = survey.problems.keys().sorted()
   var is_complete = survey.strays.is_empty(), done = 0, latest = copy survey
   while done < problems.size {
-    batch = sources.read_batch(authors, survey, problems[done..], ignore)
+    batch = read_batch(authors, survey, problems[done..], ignore)
     done += batch.size
     is_merged = merge_batch(edit out, options.sources, batch, edit latest) catch failure {
       for reading in batch { report_stop(reading.problem, [failure.unquoted()]) }
@@ -122,7 +123,7 @@ fn merge_batch(
     last surveying.survey returned found and identical(found, survey)
   }
 
-  claim sources.read_problem never called
+  claim reading.read_problem never called
 
   // The sources are opened again, since a whole one may have been replaced.
   authors = open_all(folders)

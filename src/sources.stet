@@ -1,21 +1,10 @@
-// Reads the authors' folders and earlier merges. They come from other people, so no link in them is
-// followed.
-import cores
-import file_details
+// The folders that the operator names: the authors', or an earlier merge. They come from other
+// people, so no link in them is followed.
 import io
-import system { FileTime }
 import unicode
-import ./group_list { GroupList }
-import ./merge { Contribution, SourceFile, SourceTest }
-import ./names
-import ./numbering { OldTest }
-import ./pairing { Pair }
-import ./patterns { Patterns }
+import ./group_list
 import ./refusal { Refusal }
 import ./saved
-import ./selectors { Catalog }
-import ./streaming { fingerprint_of }
-import ./surveying { Place, Survey, describe_changes }
 
 // One author's folder, which has a folder for each problem. `name` is as the operator wrote it.
 pub type Source { pub readonly name: Text, pub readonly folder: io.Folder }
@@ -47,225 +36,6 @@ pub fn is_clutter(path: Str) -> Bool {
   path.split('/').any(name => name.starts_with(".") or name == "__MACOSX")
 }
 
-// An author's folder for a problem, as it was at one time. The group list names the tests, so an
-// old one with newer files could make a hidden input an example. That's why its bytes are here too.
-data Snapshot {
-  entries: List<io.Entry>,
-  change_times: List<FileTime?>,  // Unlike an entry's own time, `cp -p` can't put these back.
-  list: (Text, List<u8>)?,
-}
-
-fn Source.snapshot(self, place: Place) -> Snapshot {
-  claim if place.is_stray { fails }
-
-  if place.is_stray {
-    fail Refusal.of(
-      "{@shown(place.name)} may have tests for this problem: unpack it or move it away"
-    )
-  }
-
-  folder = @folder.subfolder(place.name)
-  entries = entries_in(folder)
-  list = entries.first_where(entry => {
-    entry.stat.kind is :file and entry.name.equals_no_case_ascii(group_list.file_name)
-  })
-
-  Snapshot {
-    entries,
-    change_times: entries.map(entry => file_details.metadata_in(folder, entry.name)?.changed),
-    list: list.map(entry => (Text(entry.name), folder.read(entry.name))),
-  }
-}
-
-// What was read of a problem, and why the rest couldn't be. Only `confirm` gives out its tests.
-pub type Reading {
-  pub readonly problem: Text,
-  places: List<Place>,
-  snapshots: List<(Place, Snapshot)>,
-  contributions: List<Contribution>,
-  reasons: List<Text>,
-}
-  claim @contributions.size <= @snapshots.size <= @places.size
-
-  // No stray, such as an archive, is passed over, and each place can be checked for changes.
-  claim if @contributions.size == @places.size {
-    every at, place in @places { not place.is_stray and @snapshots[at].0 == place }
-  }
-
-// Reading this much of a file takes longer than looking at a name in a source.
-const bytes_per_name = 64 * 1024
-
-// Reads the first few of the problems. Confirming them takes a new survey, so they share one, and
-// there are just enough to outweigh it. One for each would be slow with thousands of problems.
-pub fn read_batch(
-  sources: [Source],
-  found: Survey,
-  problems: [Text],
-  ignore: Patterns,
-) -> List<Reading> {
-  var batch = List<Reading>(), cost = 0
-  for problem in problems {
-    reading = read_problem(sources, problem, found.problems[problem], ignore)
-    for (_, snapshot) in reading.snapshots {
-      cost += 1 + snapshot.entries.sum(entry => 1 + entry.stat.size / bytes_per_name)
-    }
-
-    batch.push(reading)
-    if cost >= found.cost { break }
-  }
-
-  batch
-}
-
-fn read_problem(sources: [Source], problem: Str, places: [Place], ignore: Patterns) -> Reading {
-  claim result.problem == problem and result.places == places
-
-  // If no author is left out, each part is what was read from its own place, in that place's
-  // source.
-  claim if result.contributions.size == places.size {
-    Source.read_contribution never failed and every at, place in places {
-      any Source.read_contribution(_, asked, seen, _) returned found {
-        asked == place
-          and seen == result.snapshots[at].1
-          and identical(found, result.contributions[at])
-      }
-    }
-  }
-
-  claim before Source.read_contribution(author, place, _, _) {
-    author.name == sources[place.source].name
-  }
-
-  var snapshots = List<(Place, Snapshot)>()
-  var contributions = List<Contribution>(), reasons = List<Text>()
-  for place in places {
-    source = sources[place.source]
-    {
-      snapshot = source.snapshot(place)
-      snapshots.push((place, snapshot))
-      contributions.push(source.read_contribution(place, snapshot, ignore))
-    } catch e {
-      reasons.append(match e {
-        Refusal(refusal) => refusal.reasons
-        // It was there when it was listed.
-        io.Error(failure) if failure.reason is :missing => describe_changes(sources, [place])
-        io.Error(failure) => [failure.unquoted()]
-      })
-    }
-  }
-
-  Reading { problem, places, snapshots, contributions, reasons }
-}
-
-// Returns every author's part of the problem, given a survey that was made after it was read. If a
-// part couldn't be read, or has arrived, left or changed, the problem is refused, since that part
-// might hide a test or contradict an answer.
-pub fn Reading.confirm(self, sources: [Source], latest: Survey) -> List<Contribution> {
-  // No author is left out.
-  claim if succeeds {
-    identical(result, @contributions) and result.size == @places.size
-  }
-
-  // What was read is just what the survey has for the problem, and none of it is a stray.
-  claim if succeeds {
-    (every place in latest.places_of(@problem) { @places.has(place) and not place.is_stray })
-      and every place in @places { latest.places_of(@problem).has(place) }
-  }
-
-  // Each folder was looked at again, and was as before its tests were read.
-  claim if succeeds {
-    every (place, earlier) in @snapshots {
-      any Source.snapshot(author, asked) returned now {
-        author.name == sources.get(place.source)?.name and asked == place and now == earlier
-      }
-    }
-  }
-
-  (before, after) = (Set.of(@places), Set.of(latest.places_of(@problem)))
-  var changed = after.difference(before).keys() + before.difference(after).keys()
-  spec had_changes = not changed.is_empty()
-  for at, (place, snapshot) in @snapshots {
-    invariant if changed.is_empty() {
-      not had_changes and every (done, earlier) in @snapshots[..at] {
-        not after.has(done)
-          or any Source.snapshot(author, asked) returned now {
-            author.name == sources.get(done.source)?.name and asked == done and now == earlier
-          }
-      }
-    }
-
-    if after.has(place) and sources[place.source].snapshot(place) != snapshot {
-      changed.push(place)
-    }
-  }
-
-  if not changed.is_empty() or @contributions.size < @places.size {
-    changes = Set.of(describe_changes(sources, changed)).difference(Set.of(@reasons))
-    fail Refusal { reasons: @reasons + changes.keys() }
-  }
-
-  @contributions
-}
-
-fn Source.read_contribution(
-  self,
-  place: Place,
-  snapshot: Snapshot,
-  ignore: Patterns,
-) -> Contribution {
-  // All that pairing left out is passed on, to be named in the report.
-  claim if succeeds {
-    last pairing.pair_files returned found and found.accessories == result.accessories
-  }
-
-  // Whatever the patterns are, no group list is left out, or taken for a test's file.
-  claim if succeeds {
-    last pairing.pair_files returned found
-      and (every path in found.accessories { not names.is_group_list(path) })
-      and every pair in found.pairs {
-        not names.is_group_list(pair.input) and not names.is_group_list(pair.answer)
-      }
-  }
-
-  shown = @shown(place.name)
-  paths = regular_files(snapshot.entries) catch refusal { fail refusal.about(shown) }
-  ignored = Set.of(paths.filter(path => ignore.fit(path)))
-  list_name = snapshot.list.map(((name, _)) => Text(name))
-  paired = pairing.pair_files(paths.filter(path => path != list_name), ignored) catch refusal {
-    fail refusal.about(shown)
-  }
-
-  list = if snapshot.list is some((name, bytes)) {
-    group_list.parse(bytes, Catalog.of_pairs(paired.pairs)) catch Refusal(refusal) {
-      fail refusal.about("{shown}/{name}")
-    }
-  } else {
-    GroupList {}
-  }
-
-  folder = @folder.subfolder(place.name)
-  fingerprints = cores.map(paired.pairs, pair => {
-    (fingerprint_of(folder, pair.input), fingerprint_of(folder, pair.answer))
-  })
-
-  tests = List.filled_by(paired.pairs.size, at => {
-    (input, answer) = fingerprints[at]
-    SourceTest {
-      input: @file(place, paired.pairs[at].input),
-      answer: @file(place, paired.pairs[at].answer),
-      contents: OldTest { input, answer, is_public: list.examples.has(at) },
-    }
-  })
-
-  Contribution {
-    folder: shown,
-    tests,
-    headings: list.headings,
-    groups: list.groups,
-    accessories: paired.accessories,
-  }
-}
-
 // The problems of a source that `--out` saved. A link may stand for one, so it's listed too.
 pub fn Source.saved_names(self) -> List<Text> {
   @folder.list()
@@ -284,19 +54,14 @@ pub fn Source.read_saved(self, name: Str) -> saved.Problem {
   saved.parse(unicode.nfc(name), shown, paths, table, list)
 }
 
-fn Source.file(self, place: Place, name: Str) -> SourceFile {
-  path = "{place.name}/{name}"
-  SourceFile { source: place.source, path, shown: @shown(path) }
-}
-
 // Everything but folders and clutter. An entry has its file's size, time and identity.
-fn entries_in(folder: io.Folder) -> List<io.Entry> {
+pub fn entries_in(folder: io.Folder) -> List<io.Entry> {
   folder.walk(enter: path => not is_clutter(path)).filter(entry => {
     entry.stat.kind is not :folder and not is_clutter(entry.name)
   })
 }
 
-fn regular_files(entries: [io.Entry]) -> List<Text> {
+pub fn regular_files(entries: [io.Entry]) -> List<Text> {
   odd = entries.filter(entry => entry.stat.kind is not :file)
   if not odd.is_empty() {
     fail Refusal {
