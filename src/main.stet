@@ -8,7 +8,7 @@ import ./layout
 import ./output { Output }
 import ./patterns { Patterns }
 import ./reading { Reading, read_batch }
-import ./refusal { Refusal }
+import ./refusal { Refusal, reasons_of }
 import ./merge { Merged }
 import ./results { Results }
 import ./saved
@@ -133,11 +133,7 @@ fn merge_batch(
   var is_complete = true
   for reading in batch {
     merge_problem(out, authors, latest, reading) catch e {
-      report_stop(reading.problem, match e {
-        Refusal(refusal) => refusal.reasons
-        io.Error(failure) => [failure.unquoted()]
-      })
-
+      report_stop(reading.problem, reasons_of(() => fail e))
       is_complete = false
     }
   }
@@ -260,10 +256,7 @@ fn read_or_report(merged: Source, names: [Text]) -> List<saved.Problem> {
   var problems = List<saved.Problem>()
   for name in names {
     problems.push(merged.read_saved(name)) catch e {
-      report_stop(unicode.nfc(name), match e {
-        Refusal(refusal) => refusal.reasons
-        io.Error(failure) => [failure.unquoted()]
-      })
+      report_stop(unicode.nfc(name), reasons_of(() => fail e))
     }
   }
 

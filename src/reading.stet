@@ -9,7 +9,7 @@ import ./names
 import ./numbering { OldTest }
 import ./pairing
 import ./patterns { Patterns }
-import ./refusal { Refusal }
+import ./refusal { Refusal, reasons_of }
 import ./selectors { Catalog }
 import ./sources { Source, entries_in, regular_files }
 import ./streaming { fingerprint_of }
@@ -45,20 +45,24 @@ fn take_snapshot(source: Source, place: Place) -> Snapshot {
   }
 }
 
-// What was read of a problem, and why the rest couldn't be. Only `confirm` gives out its tests.
+// What was read of a problem. Only `confirm` gives out its tests.
 pub type Reading {
   pub readonly problem: Text,
   places: List<Place>,
-  snapshots: List<(Place, Snapshot)>,
-  contributions: List<Contribution>,
-  reasons: List<Text>,
+  snapshots: List<(Place, Snapshot)>,  // Even a reading that failed is checked for changes.
+  outcome: Outcome,
 }
-  claim @contributions.size <= @snapshots.size <= @places.size
+  claim @snapshots.size <= @places.size
 
-  // No stray, such as an archive, is passed over, and each place can be checked for changes.
-  claim if @contributions.size == @places.size {
-    every at, place in @places { not place.is_stray and @snapshots[at].0 == place }
+  // Each place has its part and can be checked for changes, and no stray, such as an archive, is
+  // passed over.
+  claim if @outcome is :complete(contributions) {
+    contributions.size == @places.size
+      and @snapshots.size == @places.size
+      and every at, place in @places { not place.is_stray and @snapshots[at].0 == place }
   }
+
+type Outcome = complete(List<Contribution>) | failed(reasons: List<Text>)
 
 // Reading this much of a file takes longer than looking at a name in a source.
 const bytes_per_name = 64 * 1024
@@ -88,14 +92,11 @@ pub fn read_batch(
 fn read_problem(sources: [Source], problem: Str, places: [Place], ignore: Patterns) -> Reading {
   claim result.problem == problem and result.places == places
 
-  // If no author is left out, each part is what was read from its own place, in that place's
-  // source.
-  claim if result.contributions.size == places.size {
+  // Each part of a complete reading is what was read from its own place, in that place's source.
+  claim if result.outcome is :complete(contributions) {
     read_contribution never failed and every at, place in places {
       any read_contribution(_, asked, seen, _) returned found {
-        asked == place
-          and seen == result.snapshots[at].1
-          and identical(found, result.contributions[at])
+        asked == place and seen == result.snapshots[at].1 and identical(found, contributions[at])
       }
     }
   }
@@ -103,7 +104,7 @@ fn read_problem(sources: [Source], problem: Str, places: [Place], ignore: Patter
   claim before read_contribution(from, place, _, _) { from.name == sources[place.source].name }
 
   var snapshots = List<(Place, Snapshot)>()
-  var contributions = List<Contribution>(), reasons = List<Text>()
+  var contributions = List<Contribution>(), reasons = List<Text>(), has_failed = false
   for place in places {
     source = sources[place.source]
     {
@@ -111,16 +112,17 @@ fn read_problem(sources: [Source], problem: Str, places: [Place], ignore: Patter
       snapshots.push((place, snapshot))
       contributions.push(read_contribution(source, place, snapshot, ignore))
     } catch e {
-      reasons.append(match e {
-        Refusal(refusal) => refusal.reasons
-        // It was there when it was listed.
-        io.Error(failure) if failure.reason is :missing => describe_changes(sources, [place])
-        io.Error(failure) => [failure.unquoted()]
-      })
+      // What's missing was there when it was listed, so it has been moved or removed.
+      is_gone = e is io.Error { reason: :missing, .. }
+      reasons.append(
+        if is_gone { describe_changes(sources, [place]) } else { reasons_of(() => fail e) }
+      )
+      has_failed = true
     }
   }
 
-  Reading { problem, places, snapshots, contributions, reasons }
+  outcome: Outcome = if has_failed { :failed(reasons) } else { :complete(contributions) }
+  Reading { problem, places, snapshots, outcome }
 }
 
 // Returns every author's part of the problem, given a survey that was made after it was read. If a
@@ -129,7 +131,9 @@ fn read_problem(sources: [Source], problem: Str, places: [Place], ignore: Patter
 pub fn Reading.confirm(self, sources: [Source], latest: Survey) -> List<Contribution> {
   // No author is left out.
   claim if succeeds {
-    identical(result, @contributions) and result.size == @places.size
+    @outcome is :complete(contributions)
+      and identical(result, contributions)
+      and result.size == @places.size
   }
 
   // What was read is just what the survey has for the problem, and none of it is a stray.
@@ -164,12 +168,14 @@ pub fn Reading.confirm(self, sources: [Source], latest: Survey) -> List<Contribu
     }
   }
 
-  if not changed.is_empty() or @contributions.size < @places.size {
-    changes = Set.of(describe_changes(sources, changed)).difference(Set.of(@reasons))
-    fail Refusal { reasons: @reasons + changes.keys() }
+  changes = Set.of(describe_changes(sources, changed))
+  match @outcome {
+    :complete(contributions) if changed.is_empty() => contributions
+    :complete(_) => fail Refusal { reasons: changes.keys() }
+    :failed(reasons) => fail Refusal {
+      reasons: reasons + changes.difference(Set.of(reasons)).keys(),
+    }
   }
-
-  @contributions
 }
 
 fn read_contribution(
