@@ -2,14 +2,15 @@
 // translates old results to the merged tests.
 import cli
 import io
-import printf
 import unicode
 import ./layout
+import ./options { Options }
 import ./output { Output }
 import ./patterns { Patterns }
 import ./reading { Reading, read_batch }
-import ./refusal { Refusal, reasons_of }
+import ./refusal { CannotStart, Refusal, reasons_of }
 import ./merge { Merged }
+import ./report
 import ./results { Results }
 import ./saved
 import ./scoring
@@ -17,36 +18,6 @@ import ./sheet
 import ./sources { Source }
 import ./surveying { Survey }
 import ./translation { Translator }
-
-// Merges the authors' tests for each problem into one numbered set.
-// Each SOURCE is one author's folder, which has a folder for each problem.
-// With --translate, the one SOURCE is a folder that --out saved.
-data Options {
-  sources: Folders,
-  out: cli.File?,  // where to save a folder for each problem. Without it, they're only checked
-  // leave out a problem's files that have such a name, where * stands for any characters
-  ignore: List<cli.AnyText>,
-  translate: cli.File?,  // print these results under the merged tests' numbers, and merge nothing
-  scores: Bool,  // with --translate, print each submission's points and the tests to judge instead
-}
-  where translate is none or out is none, "--translate can't be used with --out",
-    translate is none or sources.size == 1, "--translate takes one merged folder",
-    translate is not none or not scores, "--scores needs --translate",
-    translate is none or ignore.is_empty(), "--translate can't be used with --ignore",
-    ignore.all(pattern => not pattern.text().is_empty()), "--ignore can't take an empty pattern",
-    ignore.all(pattern => not pattern.text().has('/')), "--ignore takes a file's name, without a /"
-
-type Folders = List<cli.File> where it.size > 0
-
-Options is cli.Cli {
-  sources as "SOURCE",
-  out as "-o --out FOLDER",
-  ignore as "--ignore PATTERN",
-  translate as "--translate RESULTS"
-}
-
-// A reason why no problem can be merged, or no result translated.
-data CannotStart { message: Text }
 
 data OutputLost { cause: io.Error }
 
@@ -69,7 +40,7 @@ fn run(options: Options) -> Bool {
   if options.out is some(out) { refuse_overlap(out.path(), options.sources) }
   authors = open_all(options.sources)
   survey = surveying.survey(authors)
-  report_strays(survey.strays)
+  report.print_strays(survey.strays)
   if survey.problems.is_empty() {
     fail CannotStart { message: "no problems were found: a SOURCE needs a folder for each" }
   }
@@ -82,7 +53,7 @@ fn run(options: Options) -> Bool {
     batch = read_batch(authors, survey, problems[done..], ignore)
     done += batch.size
     is_merged = merge_batch(edit out, options.sources, batch, edit latest) catch failure {
-      for reading in batch { report_stop(reading.problem, [failure.unquoted()]) }
+      for reading in batch { report.print_stop(reading.problem, [failure.unquoted()]) }
       false
     }
 
@@ -96,11 +67,11 @@ fn run(options: Options) -> Bool {
 // Returns whether a stray or a whole problem arrived during the run, and so was left out.
 fn report_arrivals(authors: [Source], first: Survey, latest: Survey) -> Bool {
   strays = Set.of(latest.strays).difference(Set.of(first.strays)).keys()
-  report_strays(strays)
+  report.print_strays(strays)
 
   problems = latest.problems.keys().filter(problem => not first.problems.has(problem))
   for problem in problems {
-    report_stop(problem, surveying.describe_changes(authors, latest.problems[problem]))
+    report.print_stop(problem, surveying.describe_changes(authors, latest.problems[problem]))
   }
 
   not strays.is_empty() or not problems.is_empty()
@@ -133,23 +104,12 @@ fn merge_batch(
   var is_complete = true
   for reading in batch {
     merge_problem(out, authors, latest, reading) catch e {
-      report_stop(reading.problem, reasons_of(() => fail e))
+      report.print_stop(reading.problem, reasons_of(() => fail e))
       is_complete = false
     }
   }
 
   is_complete
-}
-
-fn report_strays(strays: [Text]) {
-  for stray in strays {
-    print_error("{stray} is left out, since it's in no problem's folder")
-  }
-}
-
-fn report_stop(problem: Str, reasons: [Text]) {
-  print_error("{problem}: stopped")
-  for reason in reasons { print_error("  {reason}") }
 }
 
 // Writing inside a source would change it, and the next run would take the output for a problem.
@@ -204,8 +164,7 @@ fn merge_problem(out: Output?, authors: [Source], latest: Survey, reading: Readi
     "can be merged"
   }
 
-  print("{problem}: {outcome}, {summary(merged)}")
-  for note in merged.notes { print("  {note}") }
+  report.print_merged(problem, outcome, merged)
 }
 
 // Returns what happened, for the report.
@@ -218,13 +177,6 @@ fn deliver(out: Output, authors: [Source], problem: Str, merged: Merged) -> Text
 
   out.save(problem, planned, authors)
   "merged"
-}
-
-fn summary(merged: Merged) -> Text {
-  tests = merged.numbering.tests.size.with_noun("test", "tests")
-  examples = merged.list.examples.size.with_noun("example", "examples")
-  groups = merged.list.groups.size.with_noun("group", "groups")
-  "{tests} from {merged.olds.size.with_commas()}, {examples}, {groups}"
 }
 
 // Returns whether every problem was read and every submission was translated.
@@ -256,7 +208,7 @@ fn read_or_report(merged: Source, names: [Text]) -> List<saved.Problem> {
   var problems = List<saved.Problem>()
   for name in names {
     problems.push(merged.read_saved(name)) catch e {
-      report_stop(unicode.nfc(name), reasons_of(() => fail e))
+      report.print_stop(unicode.nfc(name), reasons_of(() => fail e))
     }
   }
 
@@ -279,7 +231,7 @@ fn print_translated(
       translated = translator.translate(rows) catch left_out {
         place = "{file}: line {left_out.row.line}"
         reason = "{left_out.row.input} {left_out.reason.message}"
-        print_error("{place}: submission {submission} is left out, since {reason}")
+        report.print_error("{place}: submission {submission} is left out, since {reason}")
         is_complete = false
         continue
       }
@@ -296,10 +248,6 @@ fn print_translated(
 
   is_complete
 }
-
-// The authors choose the file names, so none may add a line or command the terminal.
-fn print(line: Str) { Console.print(printf.replace_control_chars(line)) }
-fn print_error(line: Str) { io.print_error(printf.replace_control_chars(line)) }
 
 fn carry_out(options: Options) -> Bool {
   // Nothing is merged in a run that translates.
@@ -321,7 +269,7 @@ fn main() -> u8 {
       OutputLost(lost) => (101, lost.cause.unquoted())
     }
 
-    print_error("merge-tests: {message}")
+    report.print_error("merge-tests: {message}")
     return code
   }
 

@@ -1,4 +1,8 @@
+// Why one problem, or the whole run, is stopped.
 import io
+
+// A reason why no problem can be merged, or no result translated.
+pub data CannotStart { message: Text }
 
 // Stops one problem's merge. It lists all that was found, so that authors can mend it in one go.
 pub data Refusal { reasons: List<Text> }
