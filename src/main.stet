@@ -2,24 +2,17 @@
 // translates old results to the merged tests.
 import cli
 import io
-import unicode
 import ./layout
 import ./options { Options }
 import ./output { Output }
 import ./patterns { Patterns }
 import ./reading { Reading, read_batch }
-import ./refusal { CannotStart, Refusal, reasons_of }
+import ./refusal { CannotStart, reasons_of }
 import ./merge { Merged }
 import ./report
-import ./results { Results }
-import ./saved
-import ./scoring
-import ./sheet
 import ./sources { Source }
 import ./surveying { Survey }
-import ./translation { Translator }
-
-data OutputLost { cause: io.Error }
+import ./translating { OutputLost }
 
 // The disk only changes through an Output, and one is only opened after the check for overlap.
 claim never uses files except [files.read, Output.open, Output.save, Output.sync]
@@ -179,82 +172,12 @@ fn deliver(out: Output, authors: [Source], problem: Str, merged: Merged) -> Text
   "merged"
 }
 
-// Returns whether every problem was read and every submission was translated.
-fn translate(file: cli.File, folder: cli.File, as_scores: Bool) -> Bool {
-  // Translating changes no file.
-  claim never uses files except [files.read]
-
-  // Whatever can stop the whole run comes first, so that its reason is all that's printed.
-  old_results = results.parse(io.read(file.path())) catch Refusal(refusal) {
-    fail CannotStart { message: "{file.text()}: {refusal.reasons.join(", ")}" }
-  }
-
-  merged = Source.open(folder.path(), folder.text())
-  names = merged.saved_names()
-  if names.is_empty() {
-    fail CannotStart { message: "no problems were found in {folder.text()}" }
-  }
-
-  translator = Translator(read_or_report(merged, names))
-  is_complete = print_translated(translator, old_results, file.text(), as_scores) catch cause {
-    fail OutputLost { cause }
-  }
-
-  is_complete and translator.problems.size == names.size
-}
-
-// Returns the problems that aren't stopped.
-fn read_or_report(merged: Source, names: [Text]) -> List<saved.Problem> {
-  var problems = List<saved.Problem>()
-  for name in names {
-    problems.push(merged.read_saved(name)) catch e {
-      report.print_stop(unicode.nfc(name), reasons_of(() => fail e))
-    }
-  }
-
-  problems
-}
-
-// Returns whether no submission was left out.
-fn print_translated(
-  translator: Translator,
-  old_results: Results,
-  file: Str,
-  as_scores: Bool,
-) -> Bool {
-  prizes =
-    translator.problems.map(problem => if as_scores { scoring.prizes_of(problem) } else { [] })
-  var is_complete = true
-  io.with_stdout(add => {
-    add(sheet.encode([if as_scores { scoring.columns } else { old_results.header }]))
-    for submission, rows in old_results.by_submission {
-      translated = translator.translate(rows) catch left_out {
-        place = "{file}: line {left_out.row.line}"
-        reason = "{left_out.row.input} {left_out.reason.message}"
-        report.print_error("{place}: submission {submission} is left out, since {reason}")
-        is_complete = false
-        continue
-      }
-
-      problem = translator.problems[translated.problem]
-      if as_scores {
-        score = scoring.score(prizes[translated.problem], translated.kept)
-        add(sheet.encode([score.row(submission, problem)]))
-      } else {
-        add(sheet.encode(translated.rows(submission, problem, old_results.header.size)))
-      }
-    }
-  })
-
-  is_complete
-}
-
 fn carry_out(options: Options) -> Bool {
   // Nothing is merged in a run that translates.
   claim if options.translate is not none { run never called }
 
   if options.translate is some(file) {
-    translate(file, options.sources[0], options.scores)
+    translating.translate(file, options.sources[0], options.scores)
   } else {
     run(options)
   }

@@ -1,10 +1,7 @@
 // The folders that the operator names: the authors', or an earlier merge. They come from other
 // people, so no link in them is followed.
 import io
-import unicode
-import ./group_list
 import ./refusal { Refusal }
-import ./saved
 
 // One author's folder, which has a folder for each problem. `name` is as the operator wrote it.
 pub type Source { pub readonly name: Text, pub readonly folder: io.Folder }
@@ -34,24 +31,6 @@ pub fn describe_change(shown: Str) -> Text { "{shown} changed during the merge" 
 // What editors, version control and a Mac's zip files leave around.
 pub fn is_clutter(path: Str) -> Bool {
   path.split('/').any(name => name.starts_with(".") or name == "__MACOSX")
-}
-
-// The problems of a source that `--out` saved. A link may stand for one, so it's listed too.
-pub fn Source.saved_names(self) -> List<Text> {
-  @folder.list()
-    .filter(entry => entry.stat.kind is :folder | :link and not is_clutter(entry.name))
-    .map(entry => entry.name)
-}
-
-// The tests' files are only listed, and not read.
-pub fn Source.read_saved(self, name: Str) -> saved.Problem {
-  shown = @shown(name)
-  folder = @folder.subfolder(name)
-  listed = entries_in(folder)
-  paths = regular_files(listed) catch refusal { fail refusal.about(shown) }
-  table = folder.read(saved.table_name)
-  list = folder.read(group_list.file_name)
-  saved.parse(unicode.nfc(name), shown, paths, table, list)
 }
 
 // Everything but folders and clutter. An entry has its file's size, time and identity.
