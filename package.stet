@@ -5,4 +5,4 @@ limits src/main.stet
   may read args
   may edit $--out
   only src/output may use files except files.read
-  only src/main, src/translating, src/sources, src/surveying, src/reading, src/streaming, src/output may use files.read
+  only src/merging, src/translating, src/sources, src/surveying, src/reading, src/streaming, src/output may use files.read

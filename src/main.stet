@@ -2,184 +2,28 @@
 // translates old results to the merged tests.
 import cli
 import io
-import ./layout
+import ./merging
 import ./options { Options }
 import ./output { Output }
-import ./patterns { Patterns }
-import ./reading { Reading, read_batch }
-import ./refusal { CannotStart, reasons_of }
-import ./merge { Merged }
+import ./refusal { CannotStart }
 import ./report
-import ./sources { Source }
-import ./surveying { Survey }
 import ./translating { OutputLost }
 
 // The disk only changes through an Output, and one is only opened after the check for overlap.
 claim never uses files except [files.read, Output.open, Output.save, Output.sync]
-claim before Output.open(_) { refuse_overlap returned _ }
+claim before Output.open(_) { merging.refuse_overlap returned _ }
 
 // So the claims of `merge_problem` cover all that's saved.
-claim never uses Output.save except [merge_problem]
-
-// Returns whether everything in the sources was merged.
-fn run(options: Options) -> Bool {
-  // The check for overlap is of the folder that's opened, and of every source.
-  claim before Output.open(opened) {
-    last refuse_overlap(checked, folders) returned _
-      and identical(checked, opened)
-      and identical(folders, options.sources)
-  }
-
-  if options.out is some(out) { refuse_overlap(out.path(), options.sources) }
-  authors = open_all(options.sources)
-  survey = surveying.survey(authors)
-  report.print_strays(survey.strays)
-  if survey.problems.is_empty() {
-    fail CannotStart { message: "no problems were found: a SOURCE needs a folder for each" }
-  }
-
-  var out: Output? = if options.out is some(folder) { Output.open(folder.path()) } else { none }
-  ignore = Patterns(options.ignore.map(pattern => pattern.text()))
-  problems = survey.problems.keys().sorted()
-  var is_complete = survey.strays.is_empty(), done = 0, latest = copy survey
-  while done < problems.size {
-    batch = read_batch(authors, survey, problems[done..], ignore)
-    done += batch.size
-    is_merged = merge_batch(edit out, options.sources, batch, edit latest) catch failure {
-      for reading in batch { report.print_stop(reading.problem, [failure.unquoted()]) }
-      false
-    }
-
-    if not is_merged { is_complete = false }
-  }
-
-  has_arrivals = report_arrivals(authors, survey, latest)
-  is_complete and not has_arrivals
-}
-
-// Returns whether a stray or a whole problem arrived during the run, and so was left out.
-fn report_arrivals(authors: [Source], first: Survey, latest: Survey) -> Bool {
-  strays = Set.of(latest.strays).difference(Set.of(first.strays)).keys()
-  report.print_strays(strays)
-
-  problems = latest.problems.keys().filter(problem => not first.problems.has(problem))
-  for problem in problems {
-    report.print_stop(problem, surveying.describe_changes(authors, latest.problems[problem]))
-  }
-
-  not strays.is_empty() or not problems.is_empty()
-}
-
-fn open_all(folders: [cli.File]) -> List<Source> {
-  folders.map(folder => Source.open(folder.path(), folder.text()))
-}
-
-// Returns whether every problem was merged. It only fails if it can't list the sources or the
-// output.
-fn merge_batch(
-  edit out: Output?,
-  folders: [cli.File],
-  batch: [Reading],
-  edit latest: Survey,
-) -> Bool {
-  // Each problem is merged from all the places that were found for it after it was read.
-  claim before merge_problem(_, _, survey, _) {
-    last surveying.survey returned found and identical(found, survey)
-  }
-
-  claim reading.read_problem never called
-
-  // The sources are opened again, since a whole one may have been replaced.
-  authors = open_all(folders)
-  latest = surveying.survey(authors)
-  if edit out is some(folder) { folder.look() }
-
-  var is_complete = true
-  for reading in batch {
-    merge_problem(out, authors, latest, reading) catch e {
-      report.print_stop(reading.problem, reasons_of(() => fail e))
-      is_complete = false
-    }
-  }
-
-  is_complete
-}
-
-// Writing inside a source would change it, and the next run would take the output for a problem.
-fn refuse_overlap(out: Path, folders: [cli.File]) {
-  for source in folders {
-    if io.is_within(out, source.path()) or io.is_within(source.path(), out) {
-      fail CannotStart { message: "--out and {source.text()} can't be inside one another" }
-    }
-  }
-}
-
-fn merge_problem(out: Output?, authors: [Source], latest: Survey, reading: Reading) {
-  // Nothing is saved for a problem that couldn't be read in full, has changed since, or whose merge
-  // was stopped.
-  claim before Output.save(_, _, _, _) { Reading.confirm returned _ and merge.merge returned _ }
-
-  // Nor for one that an unread file is named after, which isn't reported as merged either.
-  claim if succeeds or Output.save called {
-    every place in latest.places_of(reading.problem) { not place.is_stray }
-  }
-
-  // What's saved is the layout of the merge of all that was read, under the problem's own name.
-  claim before merge.merge(contributions) {
-    last Reading.confirm(asked, _, survey) returned found
-      and identical(asked, reading)
-      and identical(survey, latest)
-      and identical(found, contributions)
-  }
-
-  claim before layout.files_of(merged) {
-    last merge.merge returned made and identical(made, merged)
-  }
-
-  claim before Output.save(_, name, files, _) {
-    name == reading.problem and last layout.files_of returned planned and identical(planned, files)
-  }
-
-  claim before Output.has(_, name, files) {
-    name == reading.problem and last layout.files_of returned planned and identical(planned, files)
-  }
-
-  // A problem only counts as merged if it was saved, or was found to be there already.
-  claim if succeeds and out is not none { Output.save returned _ or Output.has returned true }
-
-  claim never uses files except [files.read, Output.save, Output.sync]
-
-  problem = reading.problem
-  merged = merge.merge(reading.confirm(authors, latest))
-  outcome = if out is some(folder) {
-    deliver(folder, authors, problem, merged)
-  } else {
-    "can be merged"
-  }
-
-  report.print_merged(problem, outcome, merged)
-}
-
-// Returns what happened, for the report.
-fn deliver(out: Output, authors: [Source], problem: Str, merged: Merged) -> Text {
-  planned = layout.files_of(merged)
-  if out.has(problem, planned) {
-    out.sync()
-    return "already merged"
-  }
-
-  out.save(problem, planned, authors)
-  "merged"
-}
+claim never uses Output.save except [merging.merge_problem]
 
 fn carry_out(options: Options) -> Bool {
   // Nothing is merged in a run that translates.
-  claim if options.translate is not none { run never called }
+  claim if options.translate is not none { merging.merge_all never called }
 
   if options.translate is some(file) {
     translating.translate(file, options.sources[0], options.scores)
   } else {
-    run(options)
+    merging.merge_all(options)
   }
 }
 
