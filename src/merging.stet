@@ -36,12 +36,9 @@ pub fn merge_all(options: Options) -> Bool {
   while done < problems.size {
     batch = read_batch(sources, survey, problems[done..], ignore)
     done += batch.size
-    is_merged = merge_batch(edit out, options.sources, batch, edit latest) catch failure {
-      for reading in batch { report.print_stop(reading.problem, [failure.unquoted()]) }
-      false
-    }
-
+    BatchOutcome { is_merged, new_survey } = merge_batch(edit out, options.sources, batch)
     if not is_merged { is_complete = false }
+    if take new_survey is some(found) { latest = found }
   }
 
   has_arrivals = report_arrivals(sources, survey, latest)
@@ -65,14 +62,12 @@ fn open_all(folders: [cli.File]) -> List<Source> {
   folders.map(folder => Source.open(folder.path(), folder.text()))
 }
 
-// Returns whether every problem was merged. It only fails if it can't list the sources or the
-// output.
-fn merge_batch(
-  edit out: Output?,
-  folders: [cli.File],
-  batch: [Reading],
-  edit latest: Survey,
-) -> Bool {
+data BatchOutcome {
+  is_merged: Bool,      // whether every one of its problems was
+  new_survey: Survey?,  // none if the sources couldn't be listed again
+}
+
+fn merge_batch(edit out: Output?, folders: [cli.File], batch: [Reading]) -> BatchOutcome {
   // Each problem is merged from all the places that were found for it after it was read.
   claim before merge_problem(_, _, survey, _) {
     last surveying.survey returned found and identical(found, survey)
@@ -80,20 +75,43 @@ fn merge_batch(
 
   claim reading.read_problem never called
 
-  // The sources are opened again, since a whole one may have been replaced.
-  sources = open_all(folders)
-  latest = surveying.survey(sources)
-  if edit out is some(folder) { folder.look() }
+  // The earlier merges are looked for after the batch was read, too.
+  claim before Output.has(_, _, _) { Output.look returned _ }
 
-  var is_complete = true
-  for reading in batch {
-    merge_problem(out, sources, latest, reading) catch e {
-      report.print_stop(reading.problem, reasons_of(() => fail e))
-      is_complete = false
+  (sources, latest) = survey_again(folders) catch failure {
+    stop_all(batch, failure)
+    return BatchOutcome { is_merged: false, new_survey: none }
+  }
+
+  if edit out is some(folder) {
+    folder.look() catch failure {
+      stop_all(batch, failure)
+      return BatchOutcome { is_merged: false, new_survey: latest }
     }
   }
 
-  is_complete
+  var is_merged = true
+  for reading in batch {
+    merge_problem(out, sources, latest, reading) catch e {
+      report.print_stop(reading.problem, reasons_of(() => fail e))
+      is_merged = false
+    }
+  }
+
+  BatchOutcome { is_merged, new_survey: latest }
+}
+
+// The sources are opened again, since a whole one may have been replaced.
+fn survey_again(folders: [cli.File]) -> (List<Source>, Survey) {
+  sources = open_all(folders)
+  found = surveying.survey(sources)
+  (sources, found)
+}
+
+fn stop_all(batch: [Reading], failure: io.Error) {
+  for reading in batch {
+    report.print_stop(reading.problem, reasons_of(() => fail failure))
+  }
 }
 
 // Writing inside a source would change it, and the next run would take the output for a problem.

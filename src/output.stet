@@ -34,7 +34,11 @@ pub fn Output.look(edit self) {
 
 // Whether an earlier run has saved just these files. Anything else under the problem's name is
 // refused, since results may already have been translated by its numbers.
+//
+// Call `look` first, or a folder whose Hangul is spelled in another way isn't found.
 pub fn Output.has(self, problem: Str, files: [OutputFile]) -> Bool {
+  // The lock only keeps other runs out, so someone may have copied the problem in since the look.
+  // `exists` finds that folder if it has the composed name, and it's then compared like any other.
   if not @spellings.has(problem) and not @folder.exists(problem) { return false }
 
   names = @spellings.get(problem) else [problem]
