@@ -37,42 +37,56 @@ const archive_extensions: Set<Text> =
 
 // `path` is relative to the problem's folder.
 pub fn classify(path: Str) -> Kind {
-  // A group list is no test's file, even in in/, and its groups would be lost if it were left out.
-  if is_group_list(path) { return :unknown }
-
   folded = fold(path)
-  var folders = folded.split('/').list()
-  file = folders.pop() else panic("a split has at least one part")
+  (folders, file) = folders_and_file(folded)
+
+  // These are no test's files, even in in/, but groups or tests might be lost with them.
+  if is_group_list(path) or is_backup(file) or is_archive(file) { return :unknown }
+
   plain = without_plain_extension(file)
   if accessory_names.has(plain) { return :accessory }
-  if file.ends_with("~") or is_archive_volume(file) { return :unknown }
 
-  (stem, last_part) = plain.cut_last('.')
-  other_folders = folders.filter(folder => role_of_word(folder) is none)
-  var words = words_of(plain)
-  var roles = folders.filter_map(folder => role_of_word(folder))
-    + words.filter_map(word => role_of_word(word))
-
-  if last_part is some(extension) {
-    if role_of_extension(extension) is some(role) {
-      return :test_file(role, name_of(other_folders, without_role_prefix(words_of(stem))))
-    }
-
-    // gen.py.txt is code, but in/max.h.txt may be a test.
-    if accessory_extensions.has(extension) {
-      return if plain == file or roles.is_empty() { :accessory } else { :unknown }
-    }
-
-    if plain == file and not is_test_number(extension) { return :unknown }
+  (stem, some(extension)) = plain.cut_last('.') else return classify_by_words(folders, plain)
+  if role_of_extension(extension) is some(role) {
+    return :test_file(role, name_of(folders, without_role_prefix(words_of(stem))))
   }
 
+  is_plain_text = plain != file
+  if accessory_extensions.has(extension) {
+    // gen.py.txt is code, but in/max.h.txt may be a test.
+    may_be_a_test = is_plain_text and not roles_in(folders, words_of(plain)).is_empty()
+    return if may_be_a_test { :unknown } else { :accessory }
+  }
+
+  // What follows the dot is part of the name in max.big_in.txt, sum.in.3 and sum.in.3b.
+  if is_plain_text or starts_with_digit(extension) {
+    classify_by_words(folders, plain)
+  } else {
+    :unknown
+  }
+}
+
+// For a file whose extension doesn't say what it is.
+fn classify_by_words(folders: [Str], file: Str) -> Kind {
+  var words = words_of(file)
+  var roles = roles_in(folders, words)
   if roles.is_empty() {
     words = words.flat_map(word => split_before_role(word))
-    roles = words.filter_map(word => role_of_word(word))
+    roles = roles_in(folders, words)
   }
 
   role = agreed_role(roles, words) else return :unknown
-  :test_file(role, name_of(other_folders, words.filter(word => role_of_word(word) is none)))
+  :test_file(role, name_of(folders, words.filter(word => role_of_word(word) is none)))
+}
+
+fn roles_in(folders: [Str], words: [Text]) -> List<Role> {
+  folders.filter_map(folder => role_of_word(folder)) + words.filter_map(word => role_of_word(word))
+}
+
+fn folders_and_file(path: Str) -> (List<Str>, Str) {
+  var folders = path.split('/').list()
+  file = folders.pop() else panic("a split has at least one part")
+  (folders, file)
 }
 
 // At any depth.
@@ -80,13 +94,17 @@ pub fn is_group_list(path: Str) -> Bool {
   (path.cut_last('/').1 else path).equals_no_case_ascii("groups.txt")
 }
 
-// As in input.tar.gz.00, whose number isn't a test's.
-fn is_archive_volume(file: Str) -> Bool {
-  (archive, some(volume)) = file.cut_last('.') else return false
-  is_number(volume)
-    and volume.bytes.all(byte => byte.is_digit())
-    and archive.cut_last('.') is (_, some(extension))
-    and archive_extensions.has(extension)
+fn is_backup(file: Str) -> Bool { file.ends_with("~") }
+
+// A whole archive, or a volume such as input.tar.gz.00, whose number isn't a test's.
+fn is_archive(file: Str) -> Bool {
+  whole = if file.cut_last('.') is (start, some(volume)) and is_number(volume) {
+    start
+  } else {
+    file
+  }
+
+  whole.cut_last('.') is (_, some(extension)) and archive_extensions.has(extension)
 }
 
 fn without_plain_extension(file: Str) -> Str {
@@ -111,9 +129,6 @@ fn agreed_role(roles: [Role], words: [Text]) -> Role? {
   if roles.all(role => role == first) { first } else { none }
 }
 
-// The extension of sum.in.3 or sum.in.3b.
-fn is_test_number(extension: Str) -> Bool { is_number(extension) and extension != "7z" }
-
 // Pairs input1.in with output1.out, but leaves out_of_range.in its name.
 fn without_role_prefix(take words: List<Text>) -> List<Text> {
   if words is [prefix, number] and role_of_word(prefix) is not none and is_number(number) {
@@ -129,8 +144,7 @@ pub type Outline { pub readonly rest: Text, role_folders: List<(Text, Role)> }
 // It's none for the files that Windows leaves in any folder, which are never a test's.
 pub fn outline(path: Str) -> Outline? {
   folded = fold(path)
-  var folders = folded.split('/').list()
-  file = folders.pop() else panic("a split has at least one part")
+  (folders, file) = folders_and_file(folded)
   if file is "desktop.ini" | "thumbs.db" { return none }
 
   var found = Outline { rest: "", role_folders: [] }
@@ -190,17 +204,20 @@ pub fn starts_with_words(path: Str, prefix: Str) -> Bool {
 
 fn with_and_without_role_folders(path: Str) -> List<Text> {
   folded = fold(path)
-  var parts = folded.split('/').list()
-  file = parts.pop() else panic("a split has at least one part")
-  parts.retain(folder => role_of_word(folder) is none)
+  (folders, file) = folders_and_file(folded)
+  var parts = without_role_folders(folders)
   parts.push(file)
   short = parts.join("/")
   [folded, short]
 }
 
+fn without_role_folders(folders: [Str]) -> List<Str> {
+  folders.filter(folder => role_of_word(folder) is none)
+}
+
 // A lone input.txt has nothing else in its path, so its test is called "test".
 fn name_of(folders: [Str], words: [Text]) -> Text {
-  var parts = folders.map(words_of)
+  var parts = without_role_folders(folders).map(words_of)
   parts.push(copy words)
   name = join_parts(parts)
   if name.is_empty() { "test" } else { name }
@@ -231,9 +248,9 @@ fn words_of(text: Str) -> List<Text> {
   for part in text.split_in(separators) {
     var rest = part
     while not rest.is_empty() {
-      starts_with_digit = is_number(rest)
-      (word, after) = unicode.split_prefix_where(rest, c => c.is_digit() == starts_with_digit)
-      words.push(if starts_with_digit { without_leading_zeros(word) } else { word })
+      is_digits = starts_with_digit(rest)
+      (word, after) = unicode.split_prefix_where(rest, c => c.is_digit() == is_digits)
+      words.push(if is_digits { without_leading_zeros(word) } else { word })
       rest = after
     }
   }
@@ -246,8 +263,11 @@ fn without_leading_zeros(digits: Str) -> Str {
   if significant.is_empty() { "0" } else { significant }
 }
 
-// A word is all digits or has none, so its first byte decides.
-fn is_number(word: Str) -> Bool { word.get(0) is some(byte) and byte.is_digit() }
+pub fn is_number(text: Str) -> Bool {
+  not text.is_empty() and text.bytes.all(byte => byte.is_digit())
+}
+
+fn starts_with_digit(text: Str) -> Bool { text.get(0) is some(byte) and byte.is_digit() }
 
 // Sorts canonical names as people do: numbers by their value, and before words.
 pub fn sort_key(name: Str) -> List<(Bool, Int, Text)> {

@@ -53,7 +53,7 @@ fn numbered_tests(folder: Str, pairs: [Pair]) -> List<Test> {
   if pairs.is_empty() { fail Refusal.of("there are no tests") }
   pairs.map(pair => {
     number = pair.input.trim_suffix(".in")
-    if not is_number(number) or number == pair.input {
+    if not names.is_number(number) or number == pair.input {
       fail Refusal.of("{pair.input} isn't named as a merged test is")
     }
 
@@ -68,7 +68,7 @@ fn parse_table(contents: [u8], pairs: [Pair]) -> List<Origin> {
   var origins = List<Origin>()
   _ = sheet.each_row(contents, table_columns, (line, cells) => {
     (input, number, visibility) = (cells[0], cells[2], cells[3])
-    if input.is_empty() or not is_number(number) or visibility is not "public" | "hidden" {
+    if input.is_empty() or not names.is_number(number) or visibility is not "public" | "hidden" {
       fail sheet.fault(line, "expected an input, an answer, a number, and public or hidden")
     }
 
@@ -83,8 +83,4 @@ fn parse_table(contents: [u8], pairs: [Pair]) -> List<Origin> {
   }
 
   origins
-}
-
-fn is_number(text: Str) -> Bool {
-  not text.is_empty() and text.bytes.all(byte => byte.is_digit())
 }
