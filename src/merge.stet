@@ -17,7 +17,7 @@ pub data Contribution {
   tests: List<SourceTest>,
   headings: List<Heading>,
   groups: List<Group>,
-  accessories: List<Text> = [],
+  left_out: List<Text> = [],  // code, documents and ignored files
 }
   where headings.size == groups.size,
     every group in groups {
@@ -75,9 +75,7 @@ spec fn has_contradiction(tests: [SourceTest]) -> Bool {
 
 spec fn names_left_out(note: Str, contribution: Contribution) -> Bool {
   note
-    == contribution.folder
-      + ": left out, as no part of a test: "
-      + contribution.accessories.join(", ")
+    == contribution.folder + ": left out, as no part of a test: " + contribution.left_out.join(", ")
 }
 
 pub fn merge(contributions: [Contribution]) -> Merged {
@@ -125,7 +123,7 @@ pub fn merge(contributions: [Contribution]) -> Merged {
   // Whatever was left out of an author's folder is named in a note.
   claim if succeeds {
     every contribution in contributions {
-      contribution.accessories.is_empty()
+      contribution.left_out.is_empty()
         or any note in result.notes { names_left_out(note, contribution) }
     }
   }
@@ -153,7 +151,7 @@ pub fn merge(contributions: [Contribution]) -> Merged {
   notes = withdrawn_examples(olds, numbered)
     + written_out_inclusions(old_groups, targets, list)
     + ungrouped_tests(olds, numbered, list)
-    + accessories_left_out(contributions)
+    + left_out_files(contributions)
     + unplanned_total(contributions, list.headings)
   Merged { olds, numbering: numbered, list, notes }
 }
@@ -228,14 +226,14 @@ fn ungrouped_tests(olds: [SourceTest], numbered: Numbering, list: GroupList) -> 
   notes
 }
 
-fn accessories_left_out(contributions: [Contribution]) -> List<Text> {
+fn left_out_files(contributions: [Contribution]) -> List<Text> {
   claim every contribution in contributions {
-    contribution.accessories.is_empty() or any note in result { names_left_out(note, contribution) }
+    contribution.left_out.is_empty() or any note in result { names_left_out(note, contribution) }
   }
 
   contributions.filter_map(contribution => {
-    if contribution.accessories.is_empty() { return none }
-    "{contribution.folder}: left out, as no part of a test: {contribution.accessories.join(", ")}"
+    if contribution.left_out.is_empty() { return none }
+    "{contribution.folder}: left out, as no part of a test: {contribution.left_out.join(", ")}"
   })
 }
 

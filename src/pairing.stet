@@ -5,9 +5,9 @@ import ./refusal { Refusal }
 // The paths are relative to the folder.
 pub data Pair { name: Text, input: Text, answer: Text }
 
-// The pairs are in the order of their names. Each path is in one pair, or is an accessory: code, a
+// The pairs are in the order of their names. Each path is in one pair, or is left out as code, a
 // document or an ignored file.
-pub data Pairing { pairs: List<Pair>, accessories: List<Text> }
+pub data Pairing { pairs: List<Pair>, left_out: List<Text> }
 
 type Candidates { inputs: List<Text> = [], answers: List<Text> = [] }
 
@@ -15,15 +15,14 @@ pub fn pair_files(paths: [Text], ignored: Set<Text> = Set()) -> Pairing {
   // No file is passed over.
   claim if succeeds {
     every path in paths {
-      result.accessories.has(path)
+      result.left_out.has(path)
         or any pair in result.pairs { pair.input == path or pair.answer == path }
     }
   }
 
   // Just code, documents and the ignored files are left out, once each and in their order.
   claim if succeeds {
-    result.accessories
-      == paths.filter(path => ignored.has(path) or names.classify(path) == :accessory)
+    result.left_out == paths.filter(path => ignored.has(path) or names.classify(path) == :accessory)
   }
 
   // No ignored file is in a test.
@@ -45,8 +44,8 @@ pub fn pair_files(paths: [Text], ignored: Set<Text> = Set()) -> Pairing {
 
   // No two files that are left out may be a test by their folders.
   claim if succeeds {
-    every a in result.accessories {
-      every b in result.accessories { not may_be_a_test(a, b) }
+    every a in result.left_out {
+      every b in result.left_out { not may_be_a_test(a, b) }
     }
   }
 
@@ -62,7 +61,7 @@ pub fn pair_files(paths: [Text], ignored: Set<Text> = Set()) -> Pairing {
 
   claim if succeeds { result.pairs.all_distinct(pair => pair.name) }
 
-  var by_name = Map<Text, Candidates>(), accessories = List<Text>(), reasons = List<Text>()
+  var by_name = Map<Text, Candidates>(), left_out = List<Text>(), reasons = List<Text>()
   for at, path in paths {
     invariant every name, found in by_name {
       (every input in found.inputs {
@@ -79,7 +78,7 @@ pub fn pair_files(paths: [Text], ignored: Set<Text> = Set()) -> Pairing {
 
     invariant if reasons.is_empty() {
       every done in paths[..at] {
-        accessories.has(done)
+        left_out.has(done)
           or any _, found in by_name { found.inputs.has(done) or found.answers.has(done) }
       }
     }
@@ -89,14 +88,14 @@ pub fn pair_files(paths: [Text], ignored: Set<Text> = Set()) -> Pairing {
     }
 
     if ignored.has(path) {
-      accessories.push(path)
+      left_out.push(path)
       continue
     }
 
     match names.classify(path) {
       :test_file(:input, name) => by_name.get_or_insert(name, Candidates {}).inputs.push(path)
       :test_file(:answer, name) => by_name.get_or_insert(name, Candidates {}).answers.push(path)
-      :accessory => accessories.push(path)
+      :accessory => left_out.push(path)
       :unknown => reasons.push("can't tell whether {path} is an input or an answer")
     }
   }
@@ -134,7 +133,7 @@ pub fn pair_files(paths: [Text], ignored: Set<Text> = Set()) -> Pairing {
   }
 
   reasons.append(
-    Set.of(describe_ignored_tests(ignored_by_kind) + describe_mirrored(accessories)).keys()
+    Set.of(describe_ignored_tests(ignored_by_kind) + describe_mirrored(left_out)).keys()
   )
   if not reasons.is_empty() { fail Refusal { reasons } }
   prove every path in paths {
@@ -152,7 +151,7 @@ pub fn pair_files(paths: [Text], ignored: Set<Text> = Set()) -> Pairing {
     }
   }
 
-  Pairing { pairs, accessories }
+  Pairing { pairs, left_out }
 }
 
 fn but_for(ignored: [Text]?) -> Text {
@@ -191,7 +190,7 @@ spec fn may_be_a_test(a: Str, b: Str) -> Bool {
   names.outline(a) is some(first) and names.outline(b) is some(second) and first.mirrors(second)
 }
 
-data Accessory { path: Text, outline: Outline }
+data OutlinedFile { path: Text, outline: Outline }
 
 // Leaving out both in/3.html and out/3.html would lose a test, with no file left over to show it.
 fn describe_mirrored(paths: [Text]) -> List<Text> {
@@ -199,12 +198,12 @@ fn describe_mirrored(paths: [Text]) -> List<Text> {
     every b in paths { not may_be_a_test(a, b) }
   }
 
-  files = paths.filter_map(path => Accessory { path, outline: try names.outline(path) })
+  files = paths.filter_map(path => OutlinedFile { path, outline: try names.outline(path) })
   with_mirrors(files).map(((path, other)) => describe_possible_test(path, other))
 }
 
 // The path of each file that mirrors another, with that of the first such.
-fn with_mirrors(files: [Accessory]) -> List<(Text, Text)> {
+fn with_mirrors(files: [OutlinedFile]) -> List<(Text, Text)> {
   claim result.is_empty() == every a in files {
     every b in files { not a.outline.mirrors(b.outline) }
   }

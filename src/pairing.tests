@@ -6,7 +6,7 @@ test "habits can be mixed in one folder" {
       Pair { name: "2", input: "input2.txt", answer: "02.ans" },
       Pair { name: "10", input: "10.in", answer: "out/10.txt" },
     ],
-    accessories: ["gen.py"],
+    left_out: ["gen.py"],
   }
 }
 
@@ -101,7 +101,7 @@ fn expect_no_test_left_out(files: [Located]) {
     return
   }
 
-  expect halves.is_empty() and paired.accessories == paths
+  expect halves.is_empty() and paired.left_out == paths
 }
 
 fn short_paths() -> List<Folders> {
@@ -156,7 +156,7 @@ fn pair_words(words: Str) -> Pairing {
 test "ignored files are left out among the code and documents, whatever they look like" {
   expect pair_words("1.ans !1.desc 1.in !1.out !7 !a.out gen.py !input1.bak !sol.py") == Pairing {
     pairs: [Pair { name: "1", input: "1.in", answer: "1.ans" }],
-    accessories: ["1.desc", "1.out", "7", "a.out", "gen.py", "input1.bak", "sol.py"],
+    left_out: ["1.desc", "1.out", "7", "a.out", "gen.py", "input1.bak", "sol.py"],
   }
 }
 

@@ -186,13 +186,13 @@ fn read_contribution(
 ) -> Contribution {
   // All that pairing left out is passed on, to be named in the report.
   claim if succeeds {
-    last pairing.pair_files returned found and found.accessories == result.accessories
+    last pairing.pair_files returned found and found.left_out == result.left_out
   }
 
   // Whatever the patterns are, no group list is left out, or taken for a test's file.
   claim if succeeds {
     last pairing.pair_files returned found
-      and (every path in found.accessories { not names.is_group_list(path) })
+      and (every path in found.left_out { not names.is_group_list(path) })
       and every pair in found.pairs {
         not names.is_group_list(pair.input) and not names.is_group_list(pair.answer)
       }
@@ -233,7 +233,7 @@ fn read_contribution(
     tests,
     headings: list.headings,
     groups: list.groups,
-    accessories: paired.accessories,
+    left_out: paired.left_out,
   }
 }
 
