@@ -37,11 +37,12 @@ const archive_extensions: Set<Text> =
 
 // `path` is relative to the problem's folder.
 pub fn classify(path: Str) -> Kind {
+  // A group list is no test's file, even in in/, and its groups would be lost if it were left out.
+  if is_group_list(path) { return :unknown }
+
   folded = fold(path)
   (folders, file) = folders_and_file(folded)
-
-  // These are no test's files, even in in/, but groups or tests might be lost with them.
-  if is_group_list(path) or is_backup(file) or is_archive(file) { return :unknown }
+  if is_backup(file) or is_archive(file) { return :unknown }
 
   plain = without_plain_extension(file)
   if accessory_names.has(plain) { return :accessory }
