@@ -9,8 +9,6 @@ pub data Pair { name: Text, input: Text, answer: Text }
 // document or an ignored file.
 pub data Pairing { pairs: List<Pair>, left_out: List<Text> }
 
-type Candidates { inputs: List<Text> = [], answers: List<Text> = [] }
-
 pub fn pair_files(paths: [Text], ignored: Set<Text> = Set()) -> Pairing {
   // No file is passed over.
   claim if succeeds {
@@ -61,31 +59,47 @@ pub fn pair_files(paths: [Text], ignored: Set<Text> = Set()) -> Pairing {
 
   claim if succeeds { result.pairs.all_distinct(pair => pair.name) }
 
-  var by_name = Map<Text, Candidates>(), left_out = List<Text>(), reasons = List<Text>()
+  SortedFiles { by_name, left_out, unknown } = sort_files(paths, ignored)
+  (pairs, unpaired) = pair_by_name(by_name)
+
+  ignored_by_kind = paths.filter(path => ignored.has(path)).group_by(path => names.classify(path))
+  reasons = unknown.map(path => "can't tell whether {path} is an input or an answer")
+    + unpaired.map(name => describe_unpaired(name, by_name[name], ignored_by_kind))
+    + Set.of(describe_ignored_tests(ignored_by_kind) + describe_mirrored(left_out)).keys()
+  if not reasons.is_empty() { fail Refusal { reasons } }
+
+  prove every path in paths {
+    if ignored.has(path) { ignored_by_kind.has(names.classify(path)) }
+  }
+
+  prove every path in paths {
+    if not ignored.has(path) and names.classify(path) is :test_file(_, name) {
+      any pair in pairs { pair.name == name }
+    }
+  }
+
+  Pairing { pairs, left_out }
+}
+
+// The files that have one test's name.
+type Candidates { inputs: List<Text> = [], answers: List<Text> = [] }
+
+type SortedFiles { by_name: Map<Text, Candidates>, left_out: List<Text>, unknown: List<Text> }
+
+fn sort_files(paths: [Text], ignored: Set<Text>) -> SortedFiles {
+  claim are_named_rightly(result.by_name, paths, ignored)
+  claim if result.unknown.is_empty() { has_all(result.by_name, result.left_out, paths) }
+  claim has_every_name(result.by_name, paths, ignored)
+  claim result.left_out
+    == paths.filter(path => ignored.has(path) or names.classify(path) == :accessory)
+
+  var by_name = Map<Text, Candidates>(), left_out = List<Text>(), unknown = List<Text>()
   for at, path in paths {
-    invariant every name, found in by_name {
-      (every input in found.inputs {
-        paths.has(input)
-          and not ignored.has(input)
-          and names.classify(input) == :test_file(:input, name)
-      })
-        and every answer in found.answers {
-          paths.has(answer)
-            and not ignored.has(answer)
-            and names.classify(answer) == :test_file(:answer, name)
-        }
-    }
-
-    invariant if reasons.is_empty() {
-      every done in paths[..at] {
-        left_out.has(done)
-          or any _, found in by_name { found.inputs.has(done) or found.answers.has(done) }
-      }
-    }
-
-    invariant every done in paths[..at] {
-      if not ignored.has(done) and names.classify(done) is :test_file(_, name) { by_name.has(name) }
-    }
+    invariant are_named_rightly(by_name, paths, ignored)
+    invariant if unknown.is_empty() { has_all(by_name, left_out, paths[..at]) }
+    invariant has_every_name(by_name, paths[..at], ignored)
+    invariant left_out
+      == paths[..at].filter(done => ignored.has(done) or names.classify(done) == :accessory)
 
     if ignored.has(path) {
       left_out.push(path)
@@ -96,62 +110,97 @@ pub fn pair_files(paths: [Text], ignored: Set<Text> = Set()) -> Pairing {
       :test_file(:input, name) => by_name.get_or_insert(name, Candidates {}).inputs.push(path)
       :test_file(:answer, name) => by_name.get_or_insert(name, Candidates {}).answers.push(path)
       :accessory => left_out.push(path)
-      :unknown => reasons.push("can't tell whether {path} is an input or an answer")
+      :unknown => unknown.push(path)
     }
   }
 
-  var pairs = List<Pair>()
-  ignored_by_kind = paths.filter(path => ignored.has(path)).group_by(path => names.classify(path))
+  SortedFiles { by_name, left_out, unknown }
+}
+
+// Each candidate was given, isn't ignored, and is under its own name and role.
+spec fn are_named_rightly(
+  by_name: Map<Text, Candidates>,
+  paths: [Text],
+  ignored: Set<Text>,
+) -> Bool {
+  every name, found in by_name {
+    (every input in found.inputs {
+      paths.has(input)
+        and not ignored.has(input)
+        and names.classify(input) == :test_file(:input, name)
+    })
+      and every answer in found.answers {
+        paths.has(answer)
+          and not ignored.has(answer)
+          and names.classify(answer) == :test_file(:answer, name)
+      }
+  }
+}
+
+// Each path is a candidate or is left out.
+spec fn has_all(by_name: Map<Text, Candidates>, left_out: [Text], paths: [Text]) -> Bool {
+  every path in paths {
+    left_out.has(path)
+      or any _, found in by_name { found.inputs.has(path) or found.answers.has(path) }
+  }
+}
+
+spec fn has_every_name(by_name: Map<Text, Candidates>, paths: [Text], ignored: Set<Text>) -> Bool {
+  every path in paths {
+    if not ignored.has(path) and names.classify(path) is :test_file(_, name) { by_name.has(name) }
+  }
+}
+
+// Returns the pairs, and the names that don't have just one input and one answer, both in order.
+fn pair_by_name(by_name: Map<Text, Candidates>) -> (List<Pair>, List<Text>) {
+  claim if result.1.is_empty() {
+    result.0.all_distinct(pair => pair.name)
+      and (every pair in result.0 { is_only_choice(pair, by_name) })
+      and every name, _ in by_name {
+        any pair in result.0 { pair.name == name }
+      }
+  }
+
   test_names = by_name.keys().sorted_by(key => names.sort_key(key))
   prove test_names.all_distinct(name => name)
   prove every name, _ in by_name { test_names.has(name) }
-  spec had_reasons = not reasons.is_empty()
+
+  var pairs = List<Pair>(), unpaired = List<Text>()
   for at, name in test_names {
-    invariant if reasons.is_empty() {
-      not had_reasons and pairs.size == at and every k in 0..at {
-        pairs[k].name == test_names[k]
-          and by_name.get(test_names[k]) is some(found)
-          and found.inputs == [pairs[k].input]
-          and found.answers == [pairs[k].answer]
+    invariant if unpaired.is_empty() {
+      pairs.size == at and every k in 0..at {
+        pairs[k].name == test_names[k] and is_only_choice(pairs[k], by_name)
       }
     }
 
     found = by_name[name]
     match (found.inputs[..], found.answers[..]) {
       ([input], [answer]) => pairs.push(Pair { name, input, answer })
-      ([input], []) => reasons.push(
-        "the input {input} has no answer" + but_for(ignored_by_kind.get(:test_file(:answer, name)))
-      )
-      ([], [answer]) => reasons.push(
-        "the answer {answer} has no input" + but_for(ignored_by_kind.get(:test_file(:input, name)))
-      )
-      else => reasons.push(
-        "test {name} needs one input and one answer, but has the inputs [{found.inputs.join(", ")}]"
-          + " and the answers [{found.answers.join(", ")}]"
-      )
+      else => unpaired.push(name)
     }
   }
 
-  reasons.append(
-    Set.of(describe_ignored_tests(ignored_by_kind) + describe_mirrored(left_out)).keys()
-  )
-  if not reasons.is_empty() { fail Refusal { reasons } }
-  prove every path in paths {
-    if ignored.has(path) { ignored_by_kind.has(names.classify(path)) }
-  }
+  (pairs, unpaired)
+}
 
-  prove pairs.size == test_names.size and every k, pair in pairs { pair.name == test_names[k] }
-  prove every name, _ in by_name {
-    any pair in pairs { pair.name == name }
-  }
+spec fn is_only_choice(pair: Pair, by_name: Map<Text, Candidates>) -> Bool {
+  by_name.get(pair.name) is some(found)
+    and found.inputs == [pair.input]
+    and found.answers == [pair.answer]
+}
 
-  prove every path in paths {
-    if not ignored.has(path) and names.classify(path) is :test_file(_, name) {
-      any pair in pairs { pair.name == name }
-    }
-  }
+// The rest finds and words the reasons to refuse.
 
-  Pairing { pairs, left_out }
+fn describe_unpaired(name: Str, found: Candidates, ignored: Map<Kind, List<Text>>) -> Text {
+  match (found.inputs[..], found.answers[..]) {
+    ([input], []) =>
+      "the input {input} has no answer" + but_for(ignored.get(:test_file(:answer, name)))
+    ([], [answer]) =>
+      "the answer {answer} has no input" + but_for(ignored.get(:test_file(:input, name)))
+    else =>
+      "test {name} needs one input and one answer, but has the inputs [{found.inputs.join(", ")}]"
+        + " and the answers [{found.answers.join(", ")}]"
+  }
 }
 
 fn but_for(ignored: [Text]?) -> Text {
