@@ -4,6 +4,7 @@ import system
 import ./fingerprint { Fingerprint }
 import ./group_list
 import ./merge { Merged, SourceFile, SourceTest }
+import ./renumbering
 
 // A copy carries the fingerprint by which the merge was decided.
 pub type Contents = copied(SourceFile, Fingerprint) | written(List<u8>)
@@ -36,7 +37,7 @@ pub fn files_of(merged: Merged) -> List<OutputFile> {
   table_bytes = system.raw_name_bytes(as_csv(table_rows(merged, test_names)))
   files = test_files(merged, test_names) + [
     OutputFile { name: group_list.file_name, contents: :written(list.into_bytes()) },
-    OutputFile { name: "renumbering.csv", contents: :written(table_bytes) },
+    OutputFile { name: renumbering.file_name, contents: :written(table_bytes) },
   ]
 
   proof names_differ(files, test_names)
@@ -120,12 +121,14 @@ fn table_rows(merged: Merged, test_names: [Text]) -> List<List<Text>> {
   })
 }
 
+const header = renumbering.columns.join(",") + "\n"
+
 fn as_csv(rows: [List<Text>]) -> Text {
   claim result
     == "old_input,old_answer,new_test,visibility\n"
       + rows.flat_map(row => csv.format_row(row, row.size, ',') + "\n")
 
-  var text = "old_input,old_answer,new_test,visibility\n"
+  var text = header
   for row in rows { csv.add_exact_row(edit text, row, ',', :lf) }
   text
 }

@@ -1,5 +1,7 @@
 // Reads a file's path, in any of the authors' naming habits, as a test's name and a role in it.
 import unicode
+import ./group_list
+import ./renumbering
 
 pub type Role = input | answer
 
@@ -21,7 +23,7 @@ fn role_of_extension(extension: Str) -> Role? {
 }
 
 const accessory_names: Set<Text> =
-  Set.of(["readme", "license", "makefile", "problem.json", "problem.xml", "renumbering.csv"])
+  Set.of(["readme", "license", "makefile", "problem.json", "problem.xml", renumbering.file_name])
 
 // Archives and data formats such as CSV aren't here, since a test could be in one.
 const accessory_extensions = Set.of(
@@ -92,7 +94,7 @@ fn folders_and_file(path: Str) -> (List<Str>, Str) {
 
 // At any depth.
 pub fn is_group_list(path: Str) -> Bool {
-  (path.cut_last('/').1 else path).equals_no_case_ascii("groups.txt")
+  (path.cut_last('/').1 else path).equals_no_case_ascii(group_list.file_name)
 }
 
 fn is_backup(file: Str) -> Bool { file.ends_with("~") }

@@ -35,7 +35,7 @@ fn take_snapshot(source: Source, place: Place) -> Snapshot {
   folder = source.folder.subfolder(place.name)
   entries = entries_in(folder)
   list = entries.first_where(entry => {
-    entry.stat.kind is :file and entry.name.equals_no_case_ascii(group_list.file_name)
+    entry.stat.kind is :file and not entry.name.has('/') and names.is_group_list(entry.name)
   })
 
   Snapshot {

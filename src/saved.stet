@@ -5,12 +5,9 @@ import ./group_list { Heading }
 import ./names
 import ./pairing { Pair }
 import ./refusal { Refusal }
+import ./renumbering
 import ./selectors { Catalog }
 import ./sheet
-
-pub const table_name = "renumbering.csv"
-
-const table_columns: List<Text> = ["old_input", "old_answer", "new_test", "visibility"]
 
 // As in 01 and merged/sum/01.in.
 pub data Test { number: Text, input: Text }
@@ -41,7 +38,10 @@ pub fn parse(name: Str, folder: Str, paths: [Text], table: [u8], list: [u8]) -> 
   test_files = paths.filter(path => names.classify(path) is :test_file(_, _))
   pairs = pairing.pair_files(test_files).pairs catch refusal { fail refusal.about(folder) }
   tests = numbered_tests(folder, pairs) catch refusal { fail refusal.about(folder) }
-  origins = parse_table(table, pairs) catch refusal { fail refusal.about("{folder}/{table_name}") }
+  origins = parse_table(table, pairs) catch refusal {
+    fail refusal.about("{folder}/{renumbering.file_name}")
+  }
+
   parsed = group_list.parse(list, Catalog.of_pairs(pairs)) catch Refusal(refusal) {
     fail refusal.about("{folder}/{group_list.file_name}")
   }
@@ -66,7 +66,7 @@ fn numbered_tests(folder: Str, pairs: [Pair]) -> List<Test> {
 fn parse_table(contents: [u8], pairs: [Pair]) -> List<Origin> {
   positions = Map.of_pairs(List.filled_by(pairs.size, at => (pairs[at].name, Size(at))))
   var origins = List<Origin>()
-  _ = sheet.each_row(contents, table_columns, (line, cells) => {
+  _ = sheet.each_row(contents, renumbering.columns, (line, cells) => {
     (input, number, visibility) = (cells[0], cells[2], cells[3])
     if input.is_empty() or not names.is_number(number) or visibility is not "public" | "hidden" {
       fail sheet.fault(line, "expected an input, an answer, a number, and public or hidden")

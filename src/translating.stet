@@ -4,6 +4,7 @@ import io
 import unicode
 import ./group_list
 import ./refusal { CannotStart, Refusal, reasons_of }
+import ./renumbering
 import ./report
 import ./results { Results }
 import ./saved
@@ -63,7 +64,7 @@ fn read_saved(merged: Source, name: Str) -> saved.Problem {
   folder = merged.folder.subfolder(name)
   listed = entries_in(folder)
   paths = regular_files(listed) catch refusal { fail refusal.about(shown) }
-  table = folder.read(saved.table_name)
+  table = folder.read(renumbering.file_name)
   list = folder.read(group_list.file_name)
   saved.parse(unicode.nfc(name), shown, paths, table, list)
 }
