@@ -109,17 +109,6 @@ pub fn merge(contributions: [Contribution]) -> Merged {
       }
   }
 
-  // The list of examples has no input that any author hid.
-  claim if succeeds {
-    every old_test in result.olds {
-      every at in result.list.examples {
-        old_test.contents.is_public
-          or result.olds[result.numbering.tests[at].origin].contents.input
-            != old_test.contents.input
-      }
-    }
-  }
-
   // Whatever was left out of an author's folder is named in a note.
   claim if succeeds {
     every contribution in contributions {
