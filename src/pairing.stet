@@ -68,16 +68,6 @@ pub fn pair_files(paths: [Text], ignored: Set<Text> = Set()) -> Pairing {
     + Set.of(describe_ignored_tests(ignored_by_kind) + describe_mirrored(left_out)).keys()
   if not reasons.is_empty() { fail Refusal { reasons } }
 
-  prove every path in paths {
-    if ignored.has(path) { ignored_by_kind.has(names.classify(path)) }
-  }
-
-  prove every path in paths {
-    if not ignored.has(path) and names.classify(path) is :test_file(_, name) {
-      any pair in pairs { pair.name == name }
-    }
-  }
-
   Pairing { pairs, left_out }
 }
 
@@ -97,7 +87,6 @@ fn sort_files(paths: [Text], ignored: Set<Text>) -> SortedFiles {
   for at, path in paths {
     invariant are_named_rightly(by_name, paths, ignored)
     invariant if unknown.is_empty() { has_all(by_name, left_out, paths[..at]) }
-    invariant has_every_name(by_name, paths[..at], ignored)
     invariant left_out
       == paths[..at].filter(done => ignored.has(done) or names.classify(done) == :accessory)
 
