@@ -1,4 +1,4 @@
-// These tests run the real main on a simulated machine.
+// Scenes of a whole merge and its options. Those of each other subject are in scenes/.
 import unicode
 import server/scenarios { CommandResult, main_host, read_file, run_command, write_file }
 import ./model

@@ -1,4 +1,4 @@
-// A plain model of the spec, which main.tests compares whole merges with. It uses none of the
+// A plain model of the spec, which the scenes compare whole runs with. It uses none of the
 // program's code. There are few inputs and groups, so that the authors often overlap.
 import io
 import server/scenarios { CommandResult, main_host, read_file, write_file }
